@@ -1,0 +1,33 @@
+pub type Pick = Int where 0 <= it < offer_size
+
+// The sea after keeping the thing at each of these places in its offers.
+pub fn sea_after(seed: Int, picks: [Pick]) -> Sea {
+  var sea = Sea(seed)
+  for pick in picks { expect sea.keep(sea.offer().get(pick) else break) }
+  sea
+}
+
+test "twelve turns offer everything exactly once" (seed: u32, picks: [Pick; 12]) {
+  var sea = Sea(seed), offered = List<Thing>()
+  for pick in picks {
+    risen = sea.offer()
+    expect risen.size == 3
+    offered.extend(risen)
+    expect sea.keep(risen[pick])
+  }
+
+  expect offered.sorted_by(thing => Int(thing)) == creatable_things()
+  expect sea.offer().is_empty() and sea.kept.size == turn_count and sea.sunk.size == 24
+  expect offered[..6].has(:fish) and offered[33..].has(:birds)
+}
+
+test "a thing that has sunk, been kept or not yet risen can't be kept" {
+  [first, second, third] = Sea(7).offer() else panic("three things rise")
+  var sea = sea_after(7, [1])
+  expect sea.kept == [second] and sea.sunk == [first, third]
+  for thing in [first, second, third, Thing.birds, Thing.foam] { expect not sea.keep(thing) }
+  expect sea.kept == [second] and sea.sunk == [first, third]
+  expect sea.has(second) and sea.has(:foam) and not sea.has(first)
+}
+
+expect Sea(1).offer() != Sea(2).offer()

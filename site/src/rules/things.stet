@@ -1,0 +1,104 @@
+// Everything that can exist, and what each thing is like.
+
+// Each feature's name is the adjective that the narrator uses for it.
+pub type Feature =
+  | living
+  | walking
+  | gliding
+  | hatching
+  | rooted
+  | wandering
+  | falling
+  | coiling
+  | swift
+  | slow
+  | fierce
+  | strong
+  | nocturnal
+  | singing
+  | loud
+  | sweet
+  | nourishing
+  | high
+  | tall
+  | huge
+  | small
+  | long
+  | round
+  | hollow
+  | countless
+  | weightless
+  | sharp
+  | hard
+  | soft
+  | shaggy
+  | wet
+  | hot
+  | cold
+  | shining
+  | white
+  | yellow
+  | red
+  | green
+  | blue
+  | painted
+
+// A thing's most telling features come first. Links and saved myths name a thing by its row, so a
+// new one goes at the end.
+pub table Thing | features: [Feature] {
+  birds         | [:singing, :gliding, :high, :weightless, :blue, :hatching, :swift, :countless, :living]
+  fish          | [:gliding, :wet, :shining, :cold, :nourishing, :hatching, :swift, :countless, :living]
+  sun           | [:hot, :shining, :round, :high, :yellow, :huge, :fierce, :wandering]
+  moon          | [:shining, :nocturnal, :round, :high, :white, :cold, :wandering, :slow]
+  stars         | [:shining, :nocturnal, :countless, :small, :high, :white, :sharp]
+  clouds        | [:wandering, :high, :soft, :white, :weightless, :wet, :gliding, :huge]
+  rain          | [:falling, :wet, :countless, :small, :high, :blue, :cold]
+  lightning     | [:swift, :shining, :loud, :sharp, :high, :hot, :fierce, :long, :falling]
+  wind          | [:wandering, :weightless, :swift, :loud, :cold, :coiling, :strong]
+  rainbow       | [:painted, :high, :long, :shining, :weightless, :wet, :huge]
+  snow          | [:cold, :falling, :white, :soft, :countless, :weightless, :slow]
+  fire          | [:hot, :red, :shining, :fierce, :weightless, :yellow, :nocturnal]
+  mountains     | [:huge, :tall, :hard, :rooted, :sharp, :cold, :high, :slow]
+  rivers        | [:coiling, :wet, :long, :blue, :wandering, :strong, :singing]
+  salt          | [:sharp, :white, :hard, :small, :countless, :nourishing]
+  pearls        | [:round, :shining, :hard, :white, :small, :wet]
+  trees         | [:green, :tall, :rooted, :living, :hard, :slow, :strong]
+  grass         | [:green, :rooted, :soft, :countless, :small, :living, :shaggy]
+  flowers       | [:painted, :sweet, :rooted, :soft, :small, :living, :red]
+  barley        | [:nourishing, :yellow, :rooted, :countless, :shaggy, :living, :tall]
+  peaches       | [:sweet, :round, :soft, :nourishing, :red, :falling, :yellow]
+  mushrooms     | [:nocturnal, :rooted, :soft, :round, :small, :nourishing, :living, :red]
+  honey         | [:sweet, :slow, :yellow, :wet, :shining, :nourishing]
+  drums         | [:loud, :hollow, :round, :red, :strong]
+  bells         | [:singing, :hollow, :hard, :shining, :yellow, :loud]
+  boats         | [:hollow, :gliding, :wandering, :wet, :hard, :strong, :long]
+  whales        | [:huge, :singing, :wet, :gliding, :blue, :slow, :living, :wandering]
+  serpents      | [:coiling, :long, :fierce, :cold, :hatching, :gliding, :green, :living]
+  bees          | [:small, :sharp, :singing, :yellow, :sweet, :weightless, :countless, :living]
+  moths         | [:nocturnal, :weightless, :soft, :painted, :small, :hatching, :living]
+  horses        | [:swift, :walking, :strong, :shaggy, :tall, :wandering, :living]
+  cattle        | [:slow, :walking, :nourishing, :strong, :soft, :white, :living]
+  tigers        | [:fierce, :painted, :walking, :sharp, :red, :shaggy, :swift, :living]
+  tortoises     | [:slow, :hard, :round, :walking, :hollow, :hatching, :green, :living]
+  frogs         | [:singing, :wet, :green, :small, :cold, :hatching, :nocturnal, :living]
+  wolves        | [:fierce, :singing, :shaggy, :nocturnal, :walking, :sharp, :wandering, :living]
+  sea           | [:wet, :huge, :white, :loud, :cold]
+  sky           | [:high, :weightless, :blue, :huge]
+  foam          | [:white, :soft, :small, :countless, :weightless, :round]
+  rope          | [:long, :coiling, :strong, :yellow, :shaggy]
+  curd          | [:soft, :yellow, :nourishing, :rooted]
+  churn         | [:tall, :hard, :rooted, :loud, :hollow]
+  gods          | [:living, :walking, :fierce, :hot, :singing]
+}
+
+// These are there before the first turn, so that the narrator has something to start from.
+pub const first_things: List<Thing> = [:sea, :sky, :foam, :rope, :curd, :churn, :gods]
+
+pub fn Thing.is_creatable(self) -> Bool { not first_things.has(self) }
+
+pub fn creatable_things() -> List<Thing> { Thing.all.filter(thing => thing.is_creatable()) }
+
+pub fn Thing.has(self, feature: Feature) -> Bool { @features.has(feature) }
+
+// How many features the two things have in common.
+pub fn shared_count(a: Thing, b: Thing) -> Int { a.features.count(feature => b.has(feature)) }
