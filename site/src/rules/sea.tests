@@ -31,3 +31,6 @@ test "a thing that has sunk, been kept or not yet risen can't be kept" {
 }
 
 expect Sea(1).offer() != Sea(2).offer()
+
+// A sea from which just these have been kept.
+pub fn sea_with(kept: [Thing]) -> Sea { Sea { order: [], kept } }

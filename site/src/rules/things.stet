@@ -88,11 +88,11 @@ pub table Thing | features: [Feature] {
   rope          | [:long, :coiling, :strong, :yellow, :shaggy]
   curd          | [:soft, :yellow, :nourishing, :rooted]
   churn         | [:tall, :hard, :rooted, :loud, :hollow]
-  gods          | [:living, :walking, :fierce, :hot, :singing]
+  gods          | [:living, :walking, :fierce, :hot, :loud]
 }
 
 // These are there before the first turn, so that the narrator has something to start from.
-pub const first_things: List<Thing> = [:sea, :sky, :foam, :rope, :curd, :churn, :gods]
+pub const first_things: List<Thing> = [:sea, :sky, :foam, :curd, :churn, :rope, :gods]
 
 pub fn Thing.is_creatable(self) -> Bool { not first_things.has(self) }
 
