@@ -1,0 +1,50 @@
+// The myth after choosing the option at each of these places, counting round if there are fewer.
+pub fn myth_after(seed: u32, picks: [u8]) -> Myth {
+  var myth = Myth(seed)
+  for pick in picks {
+    options = myth.options()
+    if options.is_empty() { break }
+    expect myth.choose(options[Int(pick) % options.size])
+  }
+
+  myth
+}
+
+test "a myth is twelve turns and then six needs" (seed: u32, picks: [u8; 18]) {
+  for turn in 0..12 {
+    expect myth_after(seed, picks[..turn]).step() == :churning(turn)
+  }
+
+  for index, need in Need.all {
+    myth = myth_after(seed, picks[..12 + index])
+    expect myth.step() == :living(need) and myth.options().size == 12 - index
+    expect myth.used_for(need) is none
+  }
+
+  myth = myth_after(seed, picks)
+  expect myth.step() == :finished and myth.options().is_empty()
+  expect Set.of(myth.used).size == 6 and myth.used_for(:guide) == myth.used[5]
+}
+
+test "the people can't use what sank, what was there at first, or one thing twice" {
+  var myth = myth_after(7, [0; 13])
+  for thing in [myth.sea.sunk[0], Thing.rope, myth.used[0]] { expect not myth.choose(thing) }
+}
+
+test "a myth comes back from its code" (seed: u32, picks: List<u8>) {
+  myth = myth_after(seed, picks)
+  expect from_code(myth.code()) == myth
+}
+
+test "a damaged code is refused" {
+  for code in ["", "7", "x-", "-", "4294967296-", "7-!", "7-é", "7-a"] {
+    expect from_code(code) is none
+  }
+
+  // This tries to keep two things from one offer.
+  expect from_code(myth_after(7, [0]).code() + myth_after(7, [1]).code()[2..]) is none
+  expect from_code(myth_after(7, [0; 18]).code() + "b") is none
+}
+
+// Links that people have shared have to go on meaning the same myth.
+expect myth_after(7, [0; 18]).code() == "7-ivn39rguoe5aivn39r"
