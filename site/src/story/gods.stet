@@ -1,0 +1,39 @@
+// Each sea has its own two gods.
+import random
+
+// `look` picks a god's colors and crown.
+pub data God { name: Text, epithet: Text, look: Int }
+pub data Gods { left: God, right: God }
+
+pub const look_count = 5
+
+const openings: List<Text> = [
+  "Or", "Hadd", "Mesh", "Tov", "Yenn", "Ilv", "Pakk", "Zer", "Quol", "Ub",
+]
+
+const endings: List<Text> = ["uma", "alu", "eko", "ani", "ombe", "ira", "oth", "u"]
+
+const epithets: List<Text> = [
+  "who is never wrong",
+  "who forgets",
+  "who counts everything twice",
+  "who laughs too late",
+  "who has not slept",
+  "who came in by mistake",
+  "who hums",
+  "who would rather not",
+  "who is older on one side",
+  "who keeps every promise eventually",
+]
+
+pub fn gods_of(seed: u32) -> Gods {
+  var rng = random.stream(seed, 1)
+  starts = rng.sample(openings, 2)
+  ends = rng.sample(endings, 2)
+  habits = rng.sample(epithets, 2)
+  looks = rng.sample(List.filled_by(look_count, look => look), 2)
+  Gods {
+    left: God { name: starts[0] + ends[0], epithet: habits[0], look: looks[0] },
+    right: God { name: starts[1] + ends[1], epithet: habits[1], look: looks[1] },
+  }
+}
