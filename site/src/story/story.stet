@@ -1,0 +1,87 @@
+// The story of a myth. Each verse is told with the words that existed at its moment, so keeping a
+// thing later never changes what has been said.
+import ../rules/myth { Myth }
+import ../rules/sea { Sea }
+import ../rules/things { Thing }
+import ./gods { Gods, gods_of }
+import ./lore { lore }
+import ./narrator { Narrator, Paragraph, plain_text, slot }
+import ./script
+
+pub data Verse { heading: Text, paragraphs: List<Paragraph> }
+pub data Story { title: Text, verses: List<Verse> }
+
+const ordinals: List<Text> = [
+  "first", "second", "third", "fourth", "fifth", "sixth",
+  "seventh", "eighth", "ninth", "tenth", "eleventh", "last",
+]
+
+// The story so far. With `has_risen`, it goes on to tell what has come up at this turn.
+pub fn story_of(myth: Myth, has_risen: Bool = false) -> Story {
+  gods = gods_of(myth.seed)
+  var sea = Sea(myth.seed), narrator = Narrator(sea, gods)
+  var verses: List<Verse> = [prologue(narrator, gods)]
+  for turn, kept in myth.sea.kept {
+    risen = sea.offer()
+    var verse = rising_verse(narrator, turn, risen)
+    if not sea.keep(kept) { panic("a myth keeps only what rose") }
+    later = Narrator(sea, gods)
+    verse.paragraphs.push(keeping(narrator, later, Int(myth.seed), turn, risen, kept))
+    verses.push(verse)
+    narrator = later
+  }
+
+  if has_risen and myth.step() is :churning(turn) {
+    verses.push(rising_verse(narrator, turn, sea.offer()))
+  }
+
+  Story { title: "The Book of the {title_case(narrator.name(:birds))}", verses }
+}
+
+fn prologue(narrator: Narrator, gods: Gods) -> Verse {
+  cast = " One was [left], {gods.left.epithet}. The other was [right], {gods.right.epithet}."
+  paragraphs = [narrator.tell(script.opening + cast), narrator.tell(script.apology)]
+  Verse { heading: "In the beginning", paragraphs }
+}
+
+fn rising_verse(narrator: Narrator, turn: Int, risen: [Thing]) -> Verse {
+  line = "{script.churnings[turn]} Up came {listed(risen)}."
+  Verse { heading: "The {ordinals[turn]} churning", paragraphs: [narrator.tell(line)] }
+}
+
+// The new word arrives in the middle of this paragraph, so it takes two narrators.
+fn keeping(
+  before: Narrator,
+  after: Narrator,
+  seed: Int,
+  turn: Int,
+  risen: [Thing],
+  kept: Thing,
+) -> Paragraph {
+  god = if turn % 2 == 0 { "[left]" } else { "[right]" }
+  naming = script.namings[(seed + turn) % script.namings.size]
+  sinking = script.sinkings[(seed + turn) % script.sinkings.size]
+  sunk = listed(risen.filter(thing => thing != kept))
+  before.tell("{god} caught the {slot(kept)}. {capitalized(sunk)} {sinking} {naming} ")
+    + after.tell("{slot(kept)}. {lore(kept)}")
+}
+
+// Gives "the [sun], the [bees] and the [salt]".
+fn listed(things: [Thing]) -> Text {
+  names = things.map(thing => "the {slot(thing)}")
+  names[..names.size - 1].join(", ") + " and " + names[names.size - 1]
+}
+
+fn capitalized(words: Str) -> Text { words[..1].upper_ascii() + words[1..] }
+
+fn title_case(words: Str) -> Text { words.words().list().map(capitalized).join(" ") }
+
+pub fn Story.text(self) -> Text {
+  var blocks: List<Text> = [@title]
+  for verse in @verses {
+    blocks.push(verse.heading)
+    blocks.append(verse.paragraphs.map(paragraph => plain_text(paragraph)))
+  }
+
+  blocks.join("\n\n") + "\n"
+}

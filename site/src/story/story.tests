@@ -1,0 +1,55 @@
+import ../rules/myth { myth_after }
+import ../rules/things { Feature, creatable_things }
+import ./giveaways { named_in }
+
+fn every_line() -> List<Text> {
+  var lines: List<Text> = [
+    script.opening, script.apology, script.waking, script.farewell,
+    script.last_line_with_birds, script.last_line_without_birds,
+  ]
+  lines
+    + script.churnings
+    + script.namings
+    + script.sinkings
+    + creatable_things().map(thing => Text(lore(thing)))
+}
+
+test "no line of the script names anything by itself" {
+  narrator = Narrator(Sea(0), gods_of(0))
+  for line in every_line() {
+    told = plain_text(narrator.tell(line))
+    expect (told, named_in(told)) == (told, [])
+  }
+
+  for feature in Feature.all { expect named_in(feature.name).is_empty() }
+}
+
+test "the story never names a thing before it's kept, and then it does" (
+  seed: u32,
+  picks: [u8; 12],
+) {
+  myth = myth_after(seed, picks)
+  verses = story_of(myth).verses
+  expect named_in(verses[0].paragraphs.map(plain_text).join(" ")).is_empty()
+  for turn, kept in myth.sea.kept {
+    [rising, outcome] = verses[turn + 1].paragraphs else panic("a turn has two paragraphs")
+    (catching, _) = plain_text(outcome).cut(':')
+    earlier = myth.sea.kept[..turn]
+    expect named_in("{plain_text(rising)} {catching}").all(thing => earlier.has(thing))
+    expect named_in(plain_text(outcome)).filter(thing => not earlier.has(thing)) == [kept]
+  }
+}
+
+test "what has been told is never changed" (seed: u32, picks: [u8; 12], cut: u8) {
+  turn = Int(cut) % 12
+  whole = story_of(myth_after(seed, picks)).verses
+  early = story_of(myth_after(seed, picks[..turn]), has_risen: true).verses
+  expect early.size == turn + 2 and early[..turn + 1] == whole[..turn + 1]
+  expect early[turn + 1].paragraphs == whole[turn + 1].paragraphs[..1]
+}
+
+test "the title follows the narrator's word for birds" {
+  expect story_of(Myth(2)).title == "The Book of the Sky Foam"
+  expect story_of(myth_after(2, [1])).title == "The Book of the Sky Fish"
+  expect story_of(myth_after(7, [0; 12])).title == "The Book of the Birds"
+}
