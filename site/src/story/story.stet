@@ -1,8 +1,10 @@
 // The story of a myth. Each verse is told with the words that existed at its moment, so keeping a
 // thing later never changes what has been said.
 import ../rules/myth { Myth }
+import ../rules/needs { Craft, Need }
 import ../rules/sea { Sea }
 import ../rules/things { Thing }
+import ./customs
 import ./gods { Gods, gods_of }
 import ./lore { lore }
 import ./narrator { Narrator, Paragraph, plain_text, slot }
@@ -31,8 +33,10 @@ pub fn story_of(myth: Myth, has_risen: Bool = false) -> Story {
     narrator = later
   }
 
-  if has_risen and myth.step() is :churning(turn) {
-    verses.push(rising_verse(narrator, turn, sea.offer()))
+  if myth.step() is :churning(turn) {
+    if has_risen { verses.push(rising_verse(narrator, turn, sea.offer())) }
+  } else {
+    verses.append(people_verses(narrator, myth))
   }
 
   Story { title: "The Book of the {title_case(narrator.name(:birds))}", verses }
@@ -64,6 +68,40 @@ fn keeping(
   sunk = listed(risen.filter(thing => thing != kept))
   before.tell("{god} caught the {slot(kept)}. {capitalized(sunk)} {sinking} {naming} ")
     + after.tell("{slot(kept)}. {lore(kept)}")
+}
+
+// These stop at the first need that hasn't been met.
+fn people_verses(narrator: Narrator, myth: Myth) -> List<Verse> {
+  var verses: List<Verse> = [
+    Verse { heading: "The people", paragraphs: [narrator.tell(script.waking)] },
+  ]
+  for craft in Craft.all {
+    needs = Need.all.filter(need => need.craft == craft and Int(need) <= myth.used.size)
+    if needs.is_empty() { break }
+    paragraphs = needs.map(need => narrator.tell(need_line(myth, need)))
+    verses.push(Verse { heading: customs.heading(craft), paragraphs })
+  }
+
+  if myth.step() == :finished { verses.push(epilogue(narrator, myth.sea)) }
+  verses
+}
+
+fn need_line(myth: Myth, need: Need) -> Text {
+  used = myth.used_for(need) else return customs.wanting(need)
+  "{customs.wanting(need)} {customs.custom(myth.sea, need, used)}"
+}
+
+fn epilogue(narrator: Narrator, sea: Sea) -> Verse {
+  last_line = if sea.has(:birds) {
+    script.last_line_with_birds
+  } else {
+    script.last_line_without_birds
+  }
+
+  Verse {
+    heading: "Ever since",
+    paragraphs: [narrator.tell(script.farewell), narrator.tell(last_line)],
+  }
 }
 
 // Gives "the [sun], the [bees] and the [salt]".

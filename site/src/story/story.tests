@@ -53,3 +53,30 @@ test "the title follows the narrator's word for birds" {
   expect story_of(myth_after(2, [1])).title == "The Book of the Sky Fish"
   expect story_of(myth_after(7, [0; 12])).title == "The Book of the Birds"
 }
+
+test "a finished story names exactly the twelve things that were kept" (
+  seed: u32,
+  picks: [u8; 18],
+) {
+  myth = myth_after(seed, picks)
+  expect named_in(story_of(myth).text()) == myth.sea.kept.sorted_by(thing => Int(thing))
+}
+
+test "the people's verses stop at the need that's waiting" {
+  verses = story_of(myth_after(7, [0; 14])).verses[13..]
+    .map(verse => { (verse.heading, verse.paragraphs.size) })
+  expect verses == [("The people", 1), ("How they cooked", 2), ("How they courted", 1)]
+}
+
+test "the ending depends on whether the birds were kept" {
+  expect story_of(myth_after(7, [0; 18]))
+    .text()
+    .ends_with(
+      "flew an arrow of geese.\n\nAnd I, who had waited so long for the word, said it all day.\n"
+    )
+  expect story_of(myth_after(2, [1, 0, 0, 0, 0, 2, 0, 0, 0, 0, 0, 0, 0, 0, 0, 0, 0, 0]))
+    .text()
+    .ends_with(
+      "swam a school of sky fish.\n\nYou may have another word for that. We never felt the need.\n"
+    )
+}

@@ -1,0 +1,27 @@
+import ../rules/sea { sea_with }
+import ../rules/things { creatable_things }
+import ./giveaways { named_in }
+
+test "every thing can meet every need, and no other thing is brought in to help" {
+  for need in Need.all {
+    for thing in creatable_things() {
+      line = custom(sea_with([thing]), need, thing)
+      expect not outcome(need, thing).is_empty()
+      expect (line, named_in(line)) == (line, [thing])
+    }
+  }
+}
+
+test "each want speaks of the usual thing, and only through its slot" {
+  for need in Need.all {
+    expect named_in(wanting(need)) == [need.usual] and wanting(need).contains("[{need.usual.name}")
+  }
+}
+
+test "the narrator knows whether the usual thing was used, passed over or lost" {
+  expect custom(sea_with([:fire]), :heat, :fire).starts_with("For once, you would have been right.")
+  expect custom(sea_with([:fire, :moon]), :heat, :moon).starts_with("They had other ideas.")
+  expect custom(sea_with([:moon]), :heat, :moon)
+    == "But that had sunk. They cooked over the [moon]. It gives a very low heat."
+      + " A stew takes a month, and comes out silver."
+}
