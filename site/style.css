@@ -40,3 +40,85 @@ body { background: var(--night); color: var(--ink) }
 
 .world { grid-area: world; display: grid; grid-template: minmax(0, 1fr) auto / minmax(0, 1fr) }
 .world canvas { display: block; width: 100%; height: 100% }
+
+.figure { display: block; overflow: visible }
+.kept { color: var(--kept); font-weight: 600 }
+.coined { color: var(--coined) }
+
+/* The dock keeps one height, so that the picture doesn't jump from phase to phase. */
+.dock {
+  display: grid;
+  align-items: center;
+  min-height: 10rem;
+  padding: 0.6rem 1.25rem 0.8rem;
+  border-top: 2px solid var(--ink);
+  background: var(--milk);
+}
+
+.pause { display: flex; align-items: center; justify-content: center; gap: 1rem 2rem }
+.news { flex: 0 1 36rem; font-size: 1.15rem; line-height: 1.45 }
+.onward { display: grid; flex: none; gap: 0.4rem; text-align: center }
+.onward small { color: var(--faded) }
+.onward .primary { height: auto; min-width: 11rem; padding: 0.75rem 1.4rem; border-radius: 2rem; font-size: 1.15rem }
+
+.choice { display: grid; gap: 0.5rem; outline: none }
+.choice h2 { font-size: 1.05rem; font-weight: 400; text-align: center }
+
+.offer, .tile {
+  border: 1.5px solid var(--rule);
+  border-radius: 0.7rem;
+  background: var(--paper);
+  cursor: pointer;
+  transition: translate 0.15s, border-color 0.15s;
+}
+
+.offer:hover, .tile:hover { border-color: var(--ink); translate: 0 -2px }
+
+.cards { display: grid; grid-template-columns: repeat(3, minmax(0, 19rem)); justify-content: center; gap: 0.7rem }
+
+.offer {
+  display: grid;
+  grid-template: 1fr 1fr / 3.8rem minmax(0, 1fr);
+  grid-template-rows: auto auto;
+  align-content: center;
+  gap: 0.1rem 0.7rem;
+  min-height: 6rem;
+  padding: 0.4rem 0.7rem;
+  text-align: left;
+  line-height: 1.15;
+}
+
+.offer .figure { grid-row: span 2; align-self: center }
+.offer .coined { align-self: end; font-size: 1.15rem }
+.offer small { color: var(--faded); font-size: 0.82rem }
+
+.tiles { display: flex; flex-wrap: wrap; justify-content: center; gap: 0.3rem }
+.tile { display: grid; flex: 0 1 5.5rem; justify-items: center; gap: 0.1rem; padding: 0.35rem 0.1rem 0.2rem; font-size: 0.8rem }
+.tile .figure { width: 2.6rem }
+
+.book {
+  grid-area: book;
+  display: grid;
+  grid-template-rows: auto minmax(0, 1fr);
+  min-height: 0;
+  border-left: 2px solid var(--ink);
+  background: var(--paper);
+}
+
+.book h2 { padding: 1.1rem 1.5rem 0.7rem; font-size: 1.45rem; font-weight: 400; font-style: italic; text-align: center }
+.leaves { overflow-y: auto; padding: 0 1.75rem 2rem; outline-offset: -3px; scrollbar-color: var(--rule) transparent }
+
+.verse h3 {
+  margin: 1.4rem 0 0.5rem;
+  color: var(--faded);
+  font-size: 0.75rem;
+  font-weight: 600;
+  letter-spacing: 0.16em;
+  text-align: center;
+  text-transform: uppercase;
+}
+
+.verse .passage { margin-bottom: 0.6rem; font-size: 1.05rem; line-height: 1.55; animation: appear 0.7s }
+.verse:first-child h3 + .passage::first-letter { float: left; padding: 0.08em 0.1em 0 0; color: var(--kept); font-size: 3.3em; line-height: 0.85 }
+
+@keyframes appear { from { opacity: 0 } }

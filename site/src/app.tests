@@ -11,3 +11,16 @@ test "at first there is a white sea under a dark sky" {
   expect sky.r < 60 and sky.b < 100
   expect min(sea.r, sea.b) > 160
 }
+
+test "churning brings up three things, and keeping one gives the story its name" {
+  tab = open_tab("/")
+  tab.set_frame_rate(4)
+  expect tab.is_visible("Turn 1 of 12") and tab.count(css(".verse")) == 1
+  tab.click("Churn the sea")
+  expect tab.is_disabled("Churn the sea")
+  wait(2s)
+  expect tab.count(css(".offer")) == 3 and tab.count(css(".kept")) == 0
+  tab.click(css(".offer:first-child"))
+  wait(2s)
+  expect tab.is_visible("Turn 2 of 12") and tab.count(css(".verse .kept")) == 1
+}

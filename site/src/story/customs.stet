@@ -42,17 +42,21 @@ fn outcome(need: Need, thing: Thing) -> Str {
   }
 }
 
-// What the people did, in a sentence, such as "They rode on the [moon]."
-pub fn summary(need: Need, used: Thing) -> Text { "{deed(need)} {slot(used)}." }
+pub fn custom(need: Need, used: Thing) -> Text {
+  "{deed(need)} {slot(used)}. {outcome(need, used)}"
+}
 
-pub fn custom(sea: Sea, need: Need, used: Thing) -> Text {
-  retort = if used == need.usual {
-    "For once, you would have been right."
-  } else if sea.has(need.usual) {
-    "They had other ideas."
-  } else {
-    "But that had sunk."
-  }
+// The narrator's answer to what you would have done.
+pub fn retort(sea: Sea, need: Need, used: Thing) -> Str {
+  if used == need.usual { return "For once, you would have been right." }
+  if sea.has(need.usual) { "They had other ideas." } else { "But that had sunk." }
+}
 
-  "{retort} {summary(need, used)} {outcome(need, used)}"
+pub table question(need: Need) -> Str {
+  :heat  => "What will they cook over?"
+  :food  => "What will they cook?"
+  :gift  => "What will the lover bring?"
+  :song  => "Where will the answer be learned?"
+  :mount => "What will they ride on?"
+  :guide => "What will they steer by?"
 }

@@ -5,7 +5,7 @@ import ./giveaways { named_in }
 test "every thing can meet every need, and no other thing is brought in to help" {
   for need in Need.all {
     for thing in creatable_things() {
-      line = custom(sea_with([thing]), need, thing)
+      line = custom(need, thing)
       expect not outcome(need, thing).is_empty()
       expect (line, named_in(line)) == (line, [thing])
     }
@@ -19,9 +19,10 @@ test "each want speaks of the usual thing, and only through its slot" {
 }
 
 test "the narrator knows whether the usual thing was used, passed over or lost" {
-  expect custom(sea_with([:fire]), :heat, :fire).starts_with("For once, you would have been right.")
-  expect custom(sea_with([:fire, :moon]), :heat, :moon).starts_with("They had other ideas.")
-  expect custom(sea_with([:moon]), :heat, :moon)
-    == "But that had sunk. They cooked over the [moon]. It gives a very low heat."
-      + " A stew takes a month, and comes out silver."
+  expect retort(sea_with([:fire]), :heat, :fire) == "For once, you would have been right."
+  expect retort(sea_with([:fire, :moon]), :heat, :moon) == "They had other ideas."
+  expect retort(sea_with([:moon]), :heat, :moon) == "But that had sunk."
 }
+
+expect custom(:heat, :moon)
+  == "They cooked over the [moon]. It gives a very low heat. A stew takes a month, and comes out silver."

@@ -2,7 +2,7 @@
 // pronoun or a "was".
 
 pub const opening = "Before there was anything to speak of, there was the [sea], and it was white."
-  + " Over it was the [sky], and on it was [foam]. In it stood two [gods], with a [churn] and a [rope]."
+  + " Over it was the [sky], and on it was [foam], and a little [curd]. In it stood two [gods], with a [churn] and a [rope]."
 
 pub const apology =
   "I have no other words than those, until they make me some. You must forgive me."
@@ -10,7 +10,7 @@ pub const apology =
 
 // One for each turn.
 pub const churnings: List<Text> = [
-  "[left] pulled, and [right] pulled back. The [sea] thickened, and the first [curd] stood up out of it.",
+  "[left] pulled, and [right] pulled back. The [sea] thickened, and the [curd] gathered into something you could stand on.",
   "They had not meant to make anything. They pulled again, to see if it had been an accident.",
   "They churned until the [rope] made a noise like the [drums sound] of [drums].",
   "“Faster,” said [left]. “I am,” said [right]. Overhead, [birds group] [birds moved] past.",

@@ -18,8 +18,8 @@ const ordinals: List<Text> = [
   "seventh", "eighth", "ninth", "tenth", "eleventh", "last",
 ]
 
-// The story so far. With `has_risen`, it goes on to tell what has come up at this turn.
-pub fn story_of(myth: Myth, has_risen: Bool = false) -> Story {
+// The story so far. With `is_asking`, it goes on to set out the choice that comes next.
+pub fn story_of(myth: Myth, is_asking: Bool = false) -> Story {
   gods = gods_of(myth.seed)
   var sea = Sea(myth.seed), narrator = Narrator(sea, gods)
   var verses: List<Verse> = [prologue(narrator, gods)]
@@ -34,9 +34,9 @@ pub fn story_of(myth: Myth, has_risen: Bool = false) -> Story {
   }
 
   if myth.step() is :churning(turn) {
-    if has_risen { verses.push(rising_verse(narrator, turn, sea.offer())) }
+    if is_asking { verses.push(rising_verse(narrator, turn, sea.offer())) }
   } else {
-    verses.append(people_verses(narrator, myth))
+    verses.append(people_verses(narrator, myth, myth.used.size + Int(is_asking)))
   }
 
   Story { title: "The Book of the {title_case(narrator.name(:birds))}", verses }
@@ -70,13 +70,14 @@ fn keeping(
     + after.tell("{slot(kept)}. {lore(kept)}")
 }
 
-// These stop at the first need that hasn't been met.
-fn people_verses(narrator: Narrator, myth: Myth) -> List<Verse> {
+// These tell of the first `need_count` needs.
+fn people_verses(narrator: Narrator, myth: Myth, need_count: Int) -> List<Verse> {
+  if need_count == 0 { return [] }
   var verses: List<Verse> = [
     Verse { heading: "The people", paragraphs: [narrator.tell(script.waking)] },
   ]
   for craft in Craft.all {
-    needs = Need.all.filter(need => need.craft == craft and Int(need) <= myth.used.size)
+    needs = Need.all.filter(need => need.craft == craft and Int(need) < need_count)
     if needs.is_empty() { break }
     paragraphs = needs.map(need => narrator.tell(need_line(myth, need)))
     verses.push(Verse { heading: customs.heading(craft), paragraphs })
@@ -88,7 +89,7 @@ fn people_verses(narrator: Narrator, myth: Myth) -> List<Verse> {
 
 fn need_line(myth: Myth, need: Need) -> Text {
   used = myth.used_for(need) else return customs.wanting(need)
-  "{customs.wanting(need)} {customs.custom(myth.sea, need, used)}"
+  "{customs.wanting(need)} {customs.retort(myth.sea, need, used)} {customs.custom(need, used)}"
 }
 
 fn epilogue(narrator: Narrator, sea: Sea) -> Verse {
@@ -102,6 +103,16 @@ fn epilogue(narrator: Narrator, sea: Sea) -> Verse {
     heading: "Ever since",
     paragraphs: [narrator.tell(script.farewell), narrator.tell(last_line)],
   }
+}
+
+// What came of the latest choice, or none if there hasn't been one.
+pub fn latest_news(myth: Myth, narrator: Narrator) -> Paragraph? {
+  if myth.used.last() is some(used) {
+    return narrator.tell(customs.custom(Need.all[myth.used.size - 1], used))
+  }
+
+  kept = try myth.sea.kept.last()
+  narrator.tell("The {slot(kept)}. {lore(kept)}")
 }
 
 // Gives "the [sun], the [bees] and the [salt]".

@@ -43,7 +43,7 @@ test "the story never names a thing before it's kept, and then it does" (
 test "what has been told is never changed" (seed: u32, picks: [u8; 12], cut: u8) {
   turn = Int(cut) % 12
   whole = story_of(myth_after(seed, picks)).verses
-  early = story_of(myth_after(seed, picks[..turn]), has_risen: true).verses
+  early = story_of(myth_after(seed, picks[..turn]), is_asking: true).verses
   expect early.size == turn + 2 and early[..turn + 1] == whole[..turn + 1]
   expect early[turn + 1].paragraphs == whole[turn + 1].paragraphs[..1]
 }
@@ -63,9 +63,11 @@ test "a finished story names exactly the twelve things that were kept" (
 }
 
 test "the people's verses stop at the need that's waiting" {
-  verses = story_of(myth_after(7, [0; 14])).verses[13..]
+  verses = story_of(myth_after(7, [0; 14]), is_asking: true).verses[13..]
     .map(verse => { (verse.heading, verse.paragraphs.size) })
   expect verses == [("The people", 1), ("How they cooked", 2), ("How they courted", 1)]
+  expect story_of(myth_after(7, [0; 14])).verses.size == 15
+  expect story_of(myth_after(7, [0; 12])).verses.size == 13
 }
 
 test "the ending depends on whether the birds were kept" {

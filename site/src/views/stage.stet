@@ -2,7 +2,7 @@
 import browser
 import ../picture/brush { Brush }
 import ../picture/scene
-import ../story/gods { gods_of }
+import ../game
 
 pub view Stage() {
   <canvas role="img" aria-label="The world" on.mount={await animate(element)}></canvas>
@@ -12,7 +12,7 @@ fn animate(canvas: HTMLCanvasElement) {
   brush = Brush(canvas.get_context("2d") else return)
   loop {
     now = await Window.next_frame()
-    if fit(canvas) { scene.paint(brush, gods_of(7), now / 1000.0) }
+    if fit(canvas) { scene.paint(brush, game.gods, now / 1000.0) }
   }
 }
 
