@@ -38,6 +38,14 @@ body { background: var(--night); color: var(--ink) }
 
 .masthead h1 { margin-right: auto; font-size: 1.4rem; font-weight: 400; letter-spacing: 0.03em; color: inherit }
 
+.hoard { display: flex; gap: 0.15rem; margin: 0; padding: 0; list-style: none }
+.hoard li { width: 1.65rem; aspect-ratio: 1; margin: 0; padding: 0.15rem; border-radius: 50%; background: var(--paper) }
+.hoard li:empty { background: rgb(255 255 255 / 0.3); scale: 0.25 }
+
+.anew { flex: none; padding: 0.25rem 0.8rem; border: 1px solid rgb(255 255 255 / 0.4); border-radius: 2rem; color: inherit; font-size: 0.9rem; text-decoration: none }
+.anew:hover { border-color: var(--gold); color: var(--gold) }
+.anew:focus-visible { outline-color: var(--gold) }
+
 .world { grid-area: world; display: grid; grid-template: minmax(0, 1fr) auto / minmax(0, 1fr) }
 .world canvas { display: block; width: 100%; height: 100% }
 

@@ -1,11 +1,14 @@
+import widgets/dialog
 import ./views/book { Book }
 import ./views/dock { Dock }
+import ./views/masthead { Masthead }
 import ./views/stage { Stage }
 
 view Page() {
   <div class="page">
-    <header class="masthead"><h1>"Before There Were Birds"</h1></header>
+    <Masthead/>
     <main class="world"><Stage/><Dock/></main>
     <Book/>
+    <dialog.ConfirmDialog/>
   </div>
 }

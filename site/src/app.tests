@@ -1,4 +1,7 @@
-import test_tabs { css, open_tab, wait }
+import test_tabs { css, open_tab, role, wait }
+import ./playing { go_on, hoard, offered, open_myth, take_turn }
+import ./rules/things { Thing }
+import ./story/giveaways { named_in }
 
 with test_tabs
 
@@ -13,14 +16,120 @@ test "at first there is a white sea under a dark sky" {
 }
 
 test "churning brings up three things, and keeping one gives the story its name" {
-  tab = open_tab("/")
-  tab.set_frame_rate(4)
-  expect tab.is_visible("Turn 1 of 12") and tab.count(css(".verse")) == 1
+  tab = open_myth("2-")
+  expect tab.is_visible("Turn 1 of 12") and tab.is_visible("The Book of the Sky Foam")
   tab.click("Churn the sea")
-  expect tab.is_disabled("Churn the sea")
+  expect tab.is_disabled("Churn the sea") and offered(tab).is_empty()
+  wait(1500ms)
+  expect offered(tab) == ["the shining sea foam", "the sea gods", "the rope churns"]
+  expect tab.texts(css(".offer small"))[1] == "gliding, wet, shining"
+  expect tab.count(css(".kept")) == 0
+
+  tab.click("Keep the sea gods")
+  expect tab.is_visible("Turn 2 of 12") and tab.is_visible("The Book of the Sky Fish")
+  expect hoard(tab) == ["fish"] and tab.texts(css(".verse .kept")) == ["fish"]
+  expect tab.texts(css(".news"))[0].starts_with("The fish. They wriggled loose")
+  expect tab.has_text(css(".verse"), "The shining sea foam and the rope churns slipped under")
+}
+
+test "through a whole myth, nothing but the title names what hasn't been kept" {
+  set_time_limit(2m)
+  tab = open_myth("7-")
+  kept: List<Thing> = [
+    :wind, :mushrooms, :rivers, :moths, :wolves, :grass, :rain, :peaches, :salt, :stars, :cattle,
+    :birds,
+  ]
+  for step in 0..18 {
+    go_on(tab)
+    shown = tab.screen().replace("Before There Were Birds", "")
+    expect named_in(shown) == kept[..min(step, 12)].sorted_by(thing => Int(thing))
+    tab.click(css(".choice button:first-child"))
+    wait(1500ms)
+  }
+
+  expect hoard(tab) == kept.map(thing => Text(thing.name))
+  expect tab.is_visible("Ever since") and tab.count(css(".onward")) == 0
+}
+
+test "the people are offered what was kept, less what they've used" {
+  tab = open_myth("7-ivn39rguoe5a")
+  tab.click("Let the gods rest")
+  expect tab.is_visible("What will they cook over?") and tab.texts(css(".tile")) == hoard(tab)
+  tab.click("wolves")
+  expect tab.texts(css(".news")) == [
+    "They cooked over the wolves. They pant on it, in a ring. You get about a third of it back.",
+  ]
+  wait(1500ms)
+  tab.click("Go on")
+  expect tab.is_visible("What will they cook?")
+  expect tab.texts(css(".tile")) == hoard(tab).filter(name => name != "wolves")
+}
+
+test "a double click on the way to a choice doesn't make the choice" {
+  tab = open_myth("7-ivn39rguoe5a")
+  tab.double_click("Let the gods rest")
+  expect tab.count(css(".tile")) == 12
+}
+
+test "the keyboard is enough, and pressing Enter once too often sinks nothing" {
+  tab = open_myth("2-")
+  tab.press("enter")
+  wait(1500ms)
+  tab.press("enter")
+  expect offered(tab).size == 3
+  for key in ["tab", "tab", "enter"] { tab.press(key) }
+  wait(1500ms)
+  expect hoard(tab) == ["fish"] and tab.is_focused("Churn the sea")
+}
+
+test "a reload brings back nothing that sank, and doesn't change what's about to rise" {
+  tab = open_tab("/")
+  tab.set_frame_rate(2)
+  take_turn(tab, 1)
+  go_on(tab)
+  (story, offer) = (tab.texts(css(".verse")), offered(tab))
+  tab.reload()
+  go_on(tab)
+  expect tab.texts(css(".verse")) == story and offered(tab) == offer and hoard(tab).size == 1
+}
+
+test "what sinks in one tab is no longer offered in another" {
+  first = open_myth("2-")
+  second = open_tab("/")
+  second.set_frame_rate(2)
+  go_on(first)
+  go_on(second)
+  first.click("Keep the sea gods")
+  wait(100ms)
+  expect offered(second).is_empty() and hoard(second) == ["fish"]
+  go_on(second)
+  expect offered(second) == ["the singing fish churns", "the red fish god", "the rope gods"]
+}
+
+test "the myth goes on when it can't be saved" {
+  tab = open_myth("2-")
+  tab.set_storage_full(true)
+  take_turn(tab, 2)
+  take_turn(tab, 3)
+  expect hoard(tab) == ["fish", "wolves"]
+}
+
+test "a saved myth that breaks the rules is set aside" {
+  tab = open_myth("2-bp")
+  expect tab.is_visible("Turn 1 of 12")
+  take_turn(tab, 1)
+  expect hoard(tab).size == 1
+}
+
+test "a new sea asks first, and stops a churning that was under way" {
+  tab = open_myth("2-b")
+  tab.click("New sea")
+  tab.click("Cancel")
+  expect hoard(tab) == ["fish"]
+
+  tab.click("Churn the sea")
+  tab.click("New sea")
+  tab.click("Let it sink")
   wait(2s)
-  expect tab.count(css(".offer")) == 3 and tab.count(css(".kept")) == 0
-  tab.click(css(".offer:first-child"))
-  wait(2s)
-  expect tab.is_visible("Turn 2 of 12") and tab.count(css(".verse .kept")) == 1
+  expect hoard(tab).is_empty() and offered(tab).is_empty() and tab.is_enabled("Churn the sea")
 }

@@ -1,5 +1,6 @@
 // The myth that's being made, and how far its present step has got.
-import ./rules/myth { Myth }
+import storage
+import ./rules/myth { Myth, from_code }
 import ./rules/things { Thing }
 import ./story/gods { gods_of }
 import ./story/narrator { Narrator }
@@ -12,9 +13,14 @@ pub const settling_time = 1400ms
 // picture still needs the options that it was made `among`.
 pub type Phase = resting | churning | asking | settling(among: List<Thing>)
 
-pub var myth = Myth(u32(Random.below(1_000_000)))
 pub var phase = Phase.resting
 
+// The myth's code is saved at every choice, so neither a reload nor a second tab can bring back
+// what has sunk. `first_seed` stands in until then.
+live saved = storage.slot("myth", "", on.outside_change: @phase = :resting)
+var first_seed = new_seed()
+
+pub live myth = from_code(@saved.value) else Myth(@first_seed)
 pub live gods = gods_of(@myth.seed)
 pub live narrator = Narrator(@myth.sea, @gods)
 pub live story = story_of(@myth, is_asking: @phase == :asking)
@@ -31,8 +37,27 @@ pub fn go_on() {
 
 pub fn choose(thing: Thing) {
   among = @myth.options()
-  if @phase == :asking and @myth.choose(thing) { @phase = :settling(among) }
+  var next = copy @myth
+  if @phase != :asking or not next.choose(thing) { return }
+  @phase = if save(next.code()) { :settling(among) } else { :resting }
 }
+
+// Returns false if another tab has moved on since this one last heard from it.
+fn save(code: Str) -> Bool {
+  seen = copy @saved.value
+  @saved.change(newest => {
+    if newest != seen { return false }
+    newest = code
+    true
+  })
+}
+
+pub fn start_again() {
+  @saved.set(Myth(new_seed()).code())
+  @phase = :resting
+}
+
+fn new_seed() -> u32 { u32(Random.below(1_000_000)) }
 
 // Two of the phases end by themselves.
 task move_on {

@@ -1,0 +1,33 @@
+import widgets/dialog
+import ../game
+import ../rules/sea { turn_count }
+import ./figure { Figure }
+
+pub view Masthead() {
+  <header class="masthead">
+    <h1>"Before There Were Birds"</h1>
+    <ol class="hoard" aria-label="What has been kept">
+      for turn in 0..turn_count {
+        if game.myth.sea.kept.get(turn) is some(thing) {
+          <li><Figure thing={thing}/><span class="sr-only">{game.narrator.name(thing)}</span></li>
+        } else {
+          <li aria-hidden="true"></li>
+        }
+      }
+    </ol>
+    <button class="plain anew" on.click={await start_again()}>"New sea"</button>
+  </header>
+}
+
+fn start_again() {
+  detail = "This world and its story will sink, and other gods will start from nothing."
+  if game.myth.sea.kept.is_empty()
+      or await dialog.confirm(
+        "Begin a new sea?",
+        detail: detail,
+        accept: "Let it sink",
+        is_destructive: true,
+      ) {
+    game.start_again()
+  }
+}
