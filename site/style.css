@@ -36,7 +36,7 @@ body { background: var(--night); color: var(--ink) }
   color: var(--paper);
 }
 
-.masthead h1 { margin-right: auto; font-size: 1.4rem; font-weight: 400; letter-spacing: 0.03em; color: inherit }
+.masthead h1 { margin: 0 auto 0 0; font-size: 1.4rem; font-weight: 400; letter-spacing: 0.03em; color: inherit }
 
 .hoard { display: flex; gap: 0.15rem; margin: 0; padding: 0; list-style: none }
 .hoard li { width: 1.65rem; aspect-ratio: 1; margin: 0; padding: 0.15rem; border-radius: 50%; background: var(--paper) }
@@ -70,7 +70,7 @@ body { background: var(--night); color: var(--ink) }
 .onward .primary { height: auto; min-width: 11rem; padding: 0.75rem 1.4rem; border-radius: 2rem; font-size: 1.15rem }
 
 .choice { display: grid; gap: 0.5rem; outline: none }
-.choice h2 { font-size: 1.05rem; font-weight: 400; text-align: center }
+.choice h2 { margin: 0; font-size: 1.05rem; font-weight: 400; text-align: center }
 
 .offer, .tile {
   border: 1.5px solid var(--rule);
@@ -113,7 +113,7 @@ body { background: var(--night); color: var(--ink) }
   background: var(--paper);
 }
 
-.book h2 { padding: 1.1rem 1.5rem 0.7rem; font-size: 1.45rem; font-weight: 400; font-style: italic; text-align: center }
+.book h2 { margin: 0; padding: 1.1rem 1.5rem 0.7rem; font-size: 1.45rem; font-weight: 400; font-style: italic; text-align: center }
 .leaves { overflow-y: auto; padding: 0 1.75rem 2rem; outline-offset: -3px; scrollbar-color: var(--rule) transparent }
 
 .verse h3 {

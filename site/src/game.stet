@@ -1,17 +1,11 @@
 // The myth that's being made, and how far its present step has got.
 import storage
+import ./phases { Phase, churning_time, settling_time }
 import ./rules/myth { Myth, from_code }
 import ./rules/things { Thing }
 import ./story/gods { gods_of }
 import ./story/narrator { Narrator }
 import ./story/story { story_of }
-
-pub const churning_time = 1400ms
-pub const settling_time = 1400ms
-
-// Every step goes round these, though the people skip the churning. While a choice is settling, the
-// picture still needs the options that it was made `among`.
-pub type Phase = resting | churning | asking | settling(among: List<Thing>)
 
 pub var phase = Phase.resting
 

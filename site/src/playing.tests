@@ -27,3 +27,17 @@ pub fn take_turn(tab: BrowserTab, place: Int) {
 pub fn offered(tab: BrowserTab) -> List<Text> { tab.texts(css(".offer .coined")) }
 
 pub fn hoard(tab: BrowserTab) -> List<Text> { tab.texts(css(".hoard span")) }
+
+// Where a point of the picture is on the canvas, which shows all 1200 by 800 of it.
+pub fn on_canvas(tab: BrowserTab, x: F64, y: F64) -> (F64, F64) {
+  box = tab.bounding_box(css("canvas"))
+  scale = min(box.width / 1200.0, box.height / 800.0)
+  ((box.width - 1200.0 * scale) / 2.0 + x * scale, (box.height - 800.0 * scale) * 0.75 + y * scale)
+}
+
+// The color at a point of the picture, such as "#f4bf45".
+pub fn color_at(tab: BrowserTab, x: F64, y: F64) -> Text {
+  (across, down) = on_canvas(tab, x, y)
+  color = tab.color_at(css("canvas"), across, down)
+  "#{color.r.hex(2)}{color.g.hex(2)}{color.b.hex(2)}"
+}

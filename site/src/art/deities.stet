@@ -43,15 +43,15 @@ fn headdress(look: Look) -> Sketch {
       + shape(:vermilion, oval(0, -198, 37, 15))
     :three_eyed =>
       shape(:ink, circle(0, -222, 20) + oval(0, -178, 43, 34)) + cord(:gold, 4.0, "M-28-222L28-210")
-    :bearded => shape(:vermilion, "M-38-180Q-30-236 26-250Q14-222 38-180Z")
-      + shape(:gold, circle(27, -248, 7))
+    :bearded => shape(:night, "M-30-184L-42-238H42L30-184Z")
+      + line(:gold, 3.5, "M-33-218l11-10l11 10l11-10l11 10l11-10l11 10")
   }
 }
 
 fn marking(look: Look) -> Sketch {
   match look {
     :three_eyed => shape(:milk, "M4-200q9 9 0 18q-9-9 0-18Z") + patch(:ink, circle(4, -191, 3))
-    :bearded => shape(:milk, "M-36-150Q-20-136 4-148Q24-138 36-150Q38-108 4-88Q-36-108-36-150Z")
+    :bearded => shape(:brown, "M-36-150Q-20-136 4-148Q24-138 36-150Q38-108 4-88Q-36-108-36-150Z")
     else => patch(:milk, circle(4, -190, 4))
   }
 }

@@ -1,32 +1,70 @@
-// Paints the whole picture, from the back to the front.
-import browser
-import ../story/gods { Gods }
-import ./brush { Brush }
-import ./churn { paint_churning }
-import ./geometry { frame_for, horizon }
-import ./sky { paint_sky }
-import ./waves { Swell, paint_waves }
+// What the picture shows at one instant: the myth, and how far each slow change has got.
+import ../phases { Phase, settling_time }
+import ../rules/myth { Myth }
+import ../rules/sea { turn_count }
+import ../rules/things { Thing }
+import ../story/gods { Gods, gods_of }
+import ./geometry { ease, mix }
 
-const gods_waterline = 760.0
+pub data Scene {
+  myth: Myth,
+  gods: Gods,
+  phase: Phase,
+  seconds: F64 = 0.0,
+  // How many seconds the phase has lasted.
+  age: F64,
+  // The rope's place, from -1 at the left to 1 at the right.
+  pull: F64 = 0.0,
+  // These each go from 0 to 1.
+  growth: F64,
+  daylight: F64,
+}
 
-pub fn paint(brush: Brush, gods: Gods, seconds: F64) {
-  pen = brush.pen
-  frame = frame_for(F64(pen.canvas.width), F64(pen.canvas.height))
-  pen.set_transform(
-    frame.scale,
-    0,
-    0,
-    frame.scale,
-    -frame.left * frame.scale,
-    -frame.top * frame.scale,
-  )
-  pen.line_cap = :round
-  pen.line_join = :round
+// A scene in which everything has come to rest.
+pub fn Scene.new(myth: Myth, phase: Phase) -> Scene {
+  Scene {
+    myth,
+    gods: gods_of(myth.seed),
+    phase,
+    age: 60.0,
+    growth: growth_of(myth),
+    daylight: daylight_of(myth),
+  }
+}
 
-  pull = 0.12 * seconds.sin()
-  swell = Swell { frame, seconds, pull }
-  paint_sky(brush, frame, 0.0)
-  paint_waves(brush, swell, horizon, gods_waterline)
-  paint_churning(brush, gods, pull, false, 0.0)
-  paint_waves(brush, swell, gods_waterline, frame.bottom + 60.0)
+fn growth_of(myth: Myth) -> F64 { (F64(myth.sea.kept.size) / F64(turn_count)).pow(0.55) }
+
+fn daylight_of(myth: Myth) -> F64 {
+  if myth.sea.has(:sun) { 1.0 } else { 0.0 }
+}
+
+// Moves on by `elapsed` seconds, toward the state that the game is now in.
+pub fn Scene.advance(edit self, myth: Myth, phase: Phase, elapsed: F64) {
+  if myth.seed != @myth.seed { @gods = gods_of(myth.seed) }
+  @age = if phase == @phase { @age + elapsed } else { 0.0 }
+  @myth = myth
+  @phase = phase
+  @seconds += elapsed
+
+  haul = if phase == :churning { (@age * 11.0).sin() } else { 0.12 * @seconds.sin() }
+  @pull = approach(@pull, haul, 16.0 * elapsed)
+  @growth = approach(@growth, growth_of(myth), 2.5 * elapsed)
+  @daylight = approach(@daylight, daylight_of(myth), 1.5 * elapsed)
+}
+
+fn approach(value: F64, target: F64, rate: F64) -> F64 {
+  if value.is_near(target, 0.002) { target } else { mix(target, value, (-rate).exp()) }
+}
+
+// How far the latest choice has settled, from 0 to 1.
+pub fn Scene.settled(self) -> F64 {
+  if @phase is not :settling(_) { return 1.0 }
+  min(1.0, @age * 1000.0 / F64(settling_time.ms()))
+}
+
+// How much of a kept thing shows in the world, from 0 to 1. The newest takes a moment to arrive.
+pub fn Scene.presence(self, thing: Thing) -> F64 {
+  if not @myth.sea.has(thing) { return 0.0 }
+  is_newest = @myth.used.is_empty() and @myth.sea.kept.last() == thing
+  if is_newest { ease((@settled() - 0.55) / 0.4) } else { 1.0 }
 }

@@ -1,18 +1,34 @@
 // The canvas.
 import browser
 import ../picture/brush { Brush }
-import ../picture/scene
+import ../picture/painting { paint }
+import ../picture/scene { Scene }
 import ../game
 
 pub view Stage() {
-  <canvas role="img" aria-label="The world" on.mount={await animate(element)}></canvas>
+  <canvas role="img" aria-label={description()} on.mount={await animate(element)}></canvas>
+}
+
+fn description() -> Text {
+  names = game.myth.sea.kept.map(thing => game.narrator.name(thing))
+  if names.is_empty() { return "Two gods in a white sea" }
+  "A world in a white sea, with {names.join(", ")}"
 }
 
 fn animate(canvas: HTMLCanvasElement) {
   brush = Brush(canvas.get_context("2d") else return)
+  var scene = Scene(game.myth, game.phase)
+  var last_frame = await Window.next_frame()
   loop {
     now = await Window.next_frame()
-    if fit(canvas) { scene.paint(brush, game.gods, now / 1000.0) }
+    if Window.matches_media("(prefers-reduced-motion: reduce)") {
+      scene = Scene(game.myth, game.phase)
+    } else {
+      scene.advance(game.myth, game.phase, (now - last_frame) / 1000.0)
+    }
+
+    last_frame = now
+    if fit(canvas) { paint(brush, scene) }
   }
 }
 

@@ -1,0 +1,33 @@
+import test_tabs { BrowserTab, css, wait }
+import ../playing { color_at, open_myth }
+
+with test_tabs
+
+const gold = "#f4bf45"
+const ochre = "#dc8f2e"
+const milk = "#fffaf0"
+
+// With reduced motion, everything stands where it starts.
+fn open_still(code: Str) -> BrowserTab {
+  tab = open_myth(code)
+  tab.set_reduced_motion(true)
+  wait(1s)
+  tab
+}
+
+// Sea 10 begins by offering the sun, trees and snow, and then bees, peaches and fish.
+test "the sun is drawn if it was kept" { expect color_at(open_still("10-c"), 960.0, 90.0) == gold }
+
+test "the sun isn't drawn if it sank" { expect color_at(open_still("10-q"), 960.0, 90.0) != gold }
+
+test "the flock is foam until there are fish, and then it's fish" {
+  expect color_at(open_still("10-q"), 704.0, 150.0) == milk
+  tab = open_still("10-qb")
+  expect color_at(tab, 722.0, 156.0) == ochre
+  expect tab.name_of(css("canvas")) == "A world in a white sea, with trees, fish"
+}
+
+test "the land is green only if grass was kept" {
+  expect color_at(open_still("10-qb6ir"), 600.0, 525.0) == "#a9ca70"
+  expect color_at(open_still("10-qb6iy"), 600.0, 525.0) == "#f5e2b2"
+}
