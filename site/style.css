@@ -47,7 +47,9 @@ body { background: var(--night); color: var(--ink) }
 .anew:focus-visible { outline-color: var(--gold) }
 
 .world { grid-area: world; display: grid; grid-template: minmax(0, 1fr) auto / minmax(0, 1fr) }
-.world canvas { display: block; width: 100%; height: 100% }
+.world canvas { display: block; width: 100%; height: 100%; touch-action: pan-y pinch-zoom; user-select: none }
+.world canvas.can-haul { cursor: grab }
+.world canvas.can-pick { cursor: pointer }
 
 .figure { display: block; overflow: visible }
 .kept { color: var(--kept); font-weight: 600 }

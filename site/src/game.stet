@@ -29,6 +29,13 @@ pub fn go_on() {
   }
 }
 
+pub live can_churn = @phase == :resting and @myth.step() is :churning(_)
+
+// Someone has done the churning by hand, so there's nothing to wait for.
+pub fn finish_churning() {
+  if @can_churn { @phase = :asking }
+}
+
 pub fn choose(thing: Thing) {
   among = @myth.options()
   var next = copy @myth

@@ -4,7 +4,7 @@ import ../art/deities { Look, body, head }
 import ../art/marks { circle, cord, line, oval, shape }
 import ../story/gods { God, Gods }
 import ./brush { Brush }
-import ./geometry { Pose, middle, width }
+import ./geometry { Pose, middle, mix, scatter, width }
 
 const waist_x = 150.0
 const waist_y = 768.0
@@ -19,6 +19,20 @@ pub fn paint_churning(brush: Brush, gods: Gods, pull: F64, is_straining: Bool, d
     right = Pose { x: width - waist_x, y: waist_y, is_flipped: true }
     paint_god(brush, gods.right, right, -pull, is_straining)
   })
+}
+
+// Foam is thrown up from the foot of the churn while it turns.
+pub fn paint_spray(brush: Brush, seconds: F64) {
+  for drop in 0..26 {
+    flown = (seconds * 1.5 + scatter(drop, 7)).floor_mod(1.0)
+    pose = Pose {
+      x: middle + mix(-230.0, 230.0, scatter(drop, 8)) * flown,
+      y: waist_y - mix(250.0, 700.0, scatter(drop, 9)) * flown * (1.0 - flown),
+      size: mix(45.0, 120.0, scatter(drop, 10)),
+    }
+
+    brush.at(pose, () => brush.draw(shape(:milk, circle(0, 0, 10))))
+  }
 }
 
 fn paint_staff(brush: Brush, pull: F64) {

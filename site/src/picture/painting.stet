@@ -2,7 +2,8 @@
 import browser
 import ../rules/things { Thing }
 import ./brush { Brush }
-import ./churn { paint_churning }
+import ./bubbles { paint_bubbles }
+import ./churn { paint_churning, paint_spray }
 import ./flock { flock_figures }
 import ./geometry { Frame, Pose, frame_for, horizon }
 import ./homes { Layer, layer_of, poses_of }
@@ -28,7 +29,9 @@ pub fn paint(brush: Brush, scene: Scene) {
   paint_layer(brush, scene, frame, :weather)
   for (thing, pose) in flock_figures(scene, frame) { brush.stamp(thing, pose) }
   paint_waves(brush, swell, boats_waterline, gods_waterline)
-  paint_churning(brush, scene.gods, scene.pull, scene.phase == :churning, 0.0)
+  paint_churning(brush, scene.gods, scene.pull, scene.is_straining(), 0.0)
+  if scene.is_straining() { paint_spray(brush, scene.seconds) }
+  paint_bubbles(brush, scene, frame)
   paint_waves(brush, swell, gods_waterline, frame.bottom + 60.0)
 }
 

@@ -6,10 +6,14 @@ import ../rules/things { Thing }
 import ../story/gods { Gods, gods_of }
 import ./geometry { ease, mix }
 
+// What the pointer is doing. `hauling` is where it holds the rope, from -1 to 1.
+pub data Hand { hauling: F64? = none, pointing_at: Thing? = none }
+
 pub data Scene {
   myth: Myth,
   gods: Gods,
   phase: Phase,
+  hand: Hand = Hand {},
   seconds: F64 = 0.0,
   // How many seconds the phase has lasted.
   age: F64,
@@ -39,15 +43,16 @@ fn daylight_of(myth: Myth) -> F64 {
 }
 
 // Moves on by `elapsed` seconds, toward the state that the game is now in.
-pub fn Scene.advance(edit self, myth: Myth, phase: Phase, elapsed: F64) {
+pub fn Scene.advance(edit self, myth: Myth, phase: Phase, hand: Hand, elapsed: F64) {
   if myth.seed != @myth.seed { @gods = gods_of(myth.seed) }
   @age = if phase == @phase { @age + elapsed } else { 0.0 }
   @myth = myth
   @phase = phase
+  @hand = hand
   @seconds += elapsed
 
-  haul = if phase == :churning { (@age * 11.0).sin() } else { 0.12 * @seconds.sin() }
-  @pull = approach(@pull, haul, 16.0 * elapsed)
+  by_themselves = if phase == :churning { (@age * 11.0).sin() } else { 0.12 * @seconds.sin() }
+  @pull = approach(@pull, hand.hauling else by_themselves, 16.0 * elapsed)
   @growth = approach(@growth, growth_of(myth), 2.5 * elapsed)
   @daylight = approach(@daylight, daylight_of(myth), 1.5 * elapsed)
 }
@@ -55,6 +60,8 @@ pub fn Scene.advance(edit self, myth: Myth, phase: Phase, elapsed: F64) {
 fn approach(value: F64, target: F64, rate: F64) -> F64 {
   if value.is_near(target, 0.002) { target } else { mix(target, value, (-rate).exp()) }
 }
+
+pub fn Scene.is_straining(self) -> Bool { @phase == :churning or @hand.hauling is not none }
 
 // How far the latest choice has settled, from 0 to 1.
 pub fn Scene.settled(self) -> F64 {

@@ -64,7 +64,7 @@ view Pause() {
         <Passage spans={news}/>
       } else {
         <p>
-          "Churn the sea, and keep one of the things that rise. "
+          "Drag the rope to and fro, or press the button, and keep one of the things that rise. "
           "The storyteller has words only for what you keep, and must make do for the rest."
         </p>
       }

@@ -4,9 +4,22 @@ import ../picture/brush { Brush }
 import ../picture/painting { paint }
 import ../picture/scene { Scene }
 import ../game
+import ./gestures
 
 pub view Stage() {
-  <canvas role="img" aria-label={description()} on.mount={await animate(element)}></canvas>
+  <canvas
+    role="img"
+    aria-label={description()}
+    class.can-haul={game.can_churn}
+    class.can-pick={gestures.hand.pointing_at is not none}
+    on.mount={await animate(element)}
+    on.pointerdown={gestures.press(event)}
+    on.pointermove={gestures.move(event)}
+    on.pointerup={gestures.release(event)}
+    on.pointercancel={gestures.cancel()}
+    on.pointerleave={gestures.leave()}
+    on.click={gestures.click(event)}
+  ></canvas>
 }
 
 fn description() -> Text {
@@ -24,7 +37,7 @@ fn animate(canvas: HTMLCanvasElement) {
     if Window.matches_media("(prefers-reduced-motion: reduce)") {
       scene = Scene(game.myth, game.phase)
     } else {
-      scene.advance(game.myth, game.phase, (now - last_frame) / 1000.0)
+      scene.advance(game.myth, game.phase, gestures.hand, (now - last_frame) / 1000.0)
     }
 
     last_frame = now

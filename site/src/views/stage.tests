@@ -31,3 +31,11 @@ test "the land is green only if grass was kept" {
   expect color_at(open_still("10-qb6ir"), 600.0, 525.0) == "#a9ca70"
   expect color_at(open_still("10-qb6iy"), 600.0, 525.0) == "#f5e2b2"
 }
+
+test "each bubble holds the thing on the card below it" {
+  tab = open_still("10-")
+  tab.click("Churn the sea")
+  wait(2s)
+  expect color_at(tab, 395.0, 626.0) == gold       // The sun's forehead.
+  expect color_at(tab, 600.0, 626.0) == "#3f8549"  // The tree's crown.
+}

@@ -1,0 +1,63 @@
+import test_tabs { BrowserTab, css, wait }
+import ../playing { go_on, hoard, offered, on_canvas, open_myth }
+
+with test_tabs
+
+fn point_at(tab: BrowserTab, x: F64, y: F64) {
+  (across, down) = on_canvas(tab, x, y)
+  tab.point_at(css("canvas"), across, down)
+}
+
+fn click_at(tab: BrowserTab, x: F64, y: F64) {
+  point_at(tab, x, y)
+  tab.pointer_down()
+  tab.pointer_up()
+}
+
+test "hauling the rope brings things up, and letting go over a bubble doesn't keep it" {
+  tab = open_myth("2-")
+  point_at(tab, 600.0, 650.0)
+  tab.pointer_down()
+  for x in [300.0, 900.0] { point_at(tab, x, 650.0) }
+  expect offered(tab).is_empty()
+  point_at(tab, 600.0, 650.0)
+  expect offered(tab).size == 3
+  tab.pointer_up()
+  expect offered(tab).size == 3 and hoard(tab).is_empty()
+}
+
+test "the gods finish a churning that's let go of early" {
+  tab = open_myth("2-")
+  tab.click(css("canvas"))
+  expect tab.is_disabled("Churn the sea")
+  wait(1500ms)
+  expect offered(tab).size == 3
+}
+
+test "a touch that's interrupted churns nothing" {
+  tab = open_myth("2-")
+  tab.finger_down(css("canvas"), 300.0, 400.0)
+  tab.finger_move(css("canvas"), 400.0, 400.0)
+  tab.cancel_touch()
+  wait(2s)
+  expect tab.is_enabled("Churn the sea")
+}
+
+test "a click keeps the thing in that bubble, and a click between bubbles keeps nothing" {
+  tab = open_myth("2-")
+  go_on(tab)
+  click_at(tab, 702.0, 650.0)
+  expect hoard(tab).is_empty()
+  click_at(tab, 805.0, 650.0)
+  expect hoard(tab) == ["drums"]
+}
+
+test "a press that slides from one bubble to another keeps neither" {
+  tab = open_myth("2-")
+  go_on(tab)
+  point_at(tab, 395.0, 650.0)
+  tab.pointer_down()
+  point_at(tab, 600.0, 650.0)
+  tab.pointer_up()
+  expect hoard(tab).is_empty()
+}
