@@ -47,7 +47,8 @@ body { background: var(--night); color: var(--ink) }
 .anew:focus-visible { outline-color: var(--gold) }
 
 .world { grid-area: world; display: grid; grid-template: minmax(0, 1fr) auto / minmax(0, 1fr) }
-.world canvas { display: block; width: 100%; height: 100%; touch-action: pan-y pinch-zoom; user-select: none }
+.stage { position: relative }
+.world canvas { position: absolute; width: 100%; height: 100%; touch-action: pan-y pinch-zoom; user-select: none }
 .world canvas.can-haul { cursor: grab }
 .world canvas.can-pick { cursor: pointer }
 
@@ -103,7 +104,7 @@ body { background: var(--night); color: var(--ink) }
 .offer small { color: var(--faded); font-size: 0.82rem }
 
 .tiles { display: flex; flex-wrap: wrap; justify-content: center; gap: 0.3rem }
-.tile { display: grid; flex: 0 1 5.5rem; justify-items: center; gap: 0.1rem; padding: 0.35rem 0.1rem 0.2rem; font-size: 0.8rem }
+.tile { display: grid; flex: 1 1 3.4rem; max-width: 5.5rem; justify-items: center; gap: 0.1rem; padding: 0.35rem 0.1rem 0.2rem; font-size: 0.8rem }
 .tile .figure { width: 2.6rem }
 
 .book {

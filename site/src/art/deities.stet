@@ -69,3 +69,11 @@ fn face(is_straining: Bool) -> Sketch {
     + patch(:ink, circle(-11, -166, 4) + circle(25, -166, 4))
     + line(:ink, 2.4, "M-6-139q11 8 22 0")
 }
+
+// The top of a sleeping god's head, which is large enough to live on.
+pub fn sleeper(look: Look) -> Sketch {
+  shape(look.skin, "M-200 60C-205-90-120-112 0-112S205-90 200 60Z")
+    + line(:ink, 3.0, "M-104-76q32 24 64 0M40-76q32 24 64 0M-92-68l-6 10M-72-64v11M-52-68l6 10")
+    + line(:ink, 3.0, "M92-68l6 10M72-64v11M52-68l-6 10M-4-76l-10 28q14 8 28 0")
+    + patch(:milk, circle(0, -92, 6))
+}

@@ -4,25 +4,29 @@ import ../art/deities { Look, body, head }
 import ../art/marks { circle, cord, line, oval, shape }
 import ../story/gods { God, Gods }
 import ./brush { Brush }
-import ./geometry { Pose, middle, mix, scatter, width }
+import ./geometry { Pose, ease, middle, mix, scatter, width }
+import ./scene { Scene }
 
 const waist_x = 150.0
 const waist_y = 768.0
 const rope_y = 690.0
 
-// `pull` goes from -1, when the rope is hauled to the left, to 1. `depth` is how far they've all
-// sunk.
-pub fn paint_churning(brush: Brush, gods: Gods, pull: F64, is_straining: Bool, depth: F64) {
-  brush.at(Pose { x: 0.0, y: depth }, () => {
+// They all go under as the gods fall asleep.
+pub fn paint_churning(brush: Brush, scene: Scene) {
+  (pull, is_straining) = (scene.pull, scene.is_straining())
+  brush.at(Pose { x: 0.0, y: 330.0 * ease(2.0 * scene.sleep) }, () => {
     paint_staff(brush, pull)
-    paint_god(brush, gods.left, Pose { x: waist_x, y: waist_y }, pull, is_straining)
+    left = Pose { x: waist_x, y: waist_y }
+    paint_god(brush, scene.gods.left, left, pull, is_straining)
     right = Pose { x: width - waist_x, y: waist_y, is_flipped: true }
-    paint_god(brush, gods.right, right, -pull, is_straining)
+    paint_god(brush, scene.gods.right, right, -pull, is_straining)
   })
+
+  if is_straining { paint_spray(brush, scene.seconds) }
 }
 
 // Foam is thrown up from the foot of the churn while it turns.
-pub fn paint_spray(brush: Brush, seconds: F64) {
+fn paint_spray(brush: Brush, seconds: F64) {
   for drop in 0..26 {
     flown = (seconds * 1.5 + scatter(drop, 7)).floor_mod(1.0)
     pose = Pose {

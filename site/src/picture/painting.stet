@@ -3,13 +3,14 @@ import browser
 import ../rules/things { Thing }
 import ./brush { Brush }
 import ./bubbles { paint_bubbles }
-import ./churn { paint_churning, paint_spray }
+import ./churn { paint_churning }
 import ./flock { flock_figures }
 import ./geometry { Frame, Pose, frame_for, horizon }
 import ./homes { Layer, layer_of, poses_of }
 import ./island { paint_island, shore }
 import ./scene { Scene }
 import ./sky { paint_sky }
+import ./village { paint_village }
 import ./waves { Swell, paint_waves }
 
 const boats_waterline = 640.0
@@ -29,8 +30,7 @@ pub fn paint(brush: Brush, scene: Scene) {
   paint_layer(brush, scene, frame, :weather)
   for (thing, pose) in flock_figures(scene, frame) { brush.stamp(thing, pose) }
   paint_waves(brush, swell, boats_waterline, gods_waterline)
-  paint_churning(brush, scene.gods, scene.pull, scene.is_straining(), 0.0)
-  if scene.is_straining() { paint_spray(brush, scene.seconds) }
+  if scene.sleep < 0.5 { paint_churning(brush, scene) } else { paint_village(brush, scene) }
   paint_bubbles(brush, scene, frame)
   paint_waves(brush, swell, gods_waterline, frame.bottom + 60.0)
 }

@@ -1,6 +1,7 @@
 // What the picture shows at one instant: the myth, and how far each slow change has got.
 import ../phases { Phase, settling_time }
 import ../rules/myth { Myth }
+import ../rules/needs { Need }
 import ../rules/sea { turn_count }
 import ../rules/things { Thing }
 import ../story/gods { Gods, gods_of }
@@ -22,6 +23,7 @@ pub data Scene {
   // These each go from 0 to 1.
   growth: F64,
   daylight: F64,
+  sleep: F64,
 }
 
 // A scene in which everything has come to rest.
@@ -33,6 +35,7 @@ pub fn Scene.new(myth: Myth, phase: Phase) -> Scene {
     age: 60.0,
     growth: growth_of(myth),
     daylight: daylight_of(myth),
+    sleep: sleep_of(myth, phase),
   }
 }
 
@@ -41,6 +44,18 @@ fn growth_of(myth: Myth) -> F64 { (F64(myth.sea.kept.size) / F64(turn_count)).po
 fn daylight_of(myth: Myth) -> F64 {
   if myth.sea.has(:sun) { 1.0 } else { 0.0 }
 }
+
+// The gods go to sleep when the people's first need comes up.
+fn sleep_of(myth: Myth, phase: Phase) -> F64 {
+  if needs_reached(myth, phase) > 0 { 1.0 } else { 0.0 }
+}
+
+fn needs_reached(myth: Myth, phase: Phase) -> Int {
+  myth.used.size + Int(phase == :asking and myth.step() is :living(_))
+}
+
+// Whether this need has been met, or is being asked about.
+pub fn Scene.has_reached(self, need: Need) -> Bool { Int(need) < needs_reached(@myth, @phase) }
 
 // Moves on by `elapsed` seconds, toward the state that the game is now in.
 pub fn Scene.advance(edit self, myth: Myth, phase: Phase, hand: Hand, elapsed: F64) {
@@ -55,6 +70,7 @@ pub fn Scene.advance(edit self, myth: Myth, phase: Phase, hand: Hand, elapsed: F
   @pull = approach(@pull, hand.hauling else by_themselves, 16.0 * elapsed)
   @growth = approach(@growth, growth_of(myth), 2.5 * elapsed)
   @daylight = approach(@daylight, daylight_of(myth), 1.5 * elapsed)
+  @sleep = approach(@sleep, sleep_of(myth, phase), 1.6 * elapsed)
 }
 
 fn approach(value: F64, target: F64, rate: F64) -> F64 {

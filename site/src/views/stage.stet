@@ -7,19 +7,21 @@ import ../game
 import ./gestures
 
 pub view Stage() {
-  <canvas
-    role="img"
-    aria-label={description()}
-    class.can-haul={game.can_churn}
-    class.can-pick={gestures.hand.pointing_at is not none}
-    on.mount={await animate(element)}
-    on.pointerdown={gestures.press(event)}
-    on.pointermove={gestures.move(event)}
-    on.pointerup={gestures.release(event)}
-    on.pointercancel={gestures.cancel()}
-    on.pointerleave={gestures.leave()}
-    on.click={gestures.click(event)}
-  ></canvas>
+  // The dock has a button for everything that the pointer can do here.
+  <div class="stage" role="presentation" on.click={gestures.click(event)}>
+    <canvas
+      role="img"
+      aria-label={description()}
+      class.can-haul={game.can_churn}
+      class.can-pick={gestures.hand.pointing_at is not none}
+      on.mount={await animate(element)}
+      on.pointerdown={gestures.press(event)}
+      on.pointermove={gestures.move(event)}
+      on.pointerup={gestures.release(event)}
+      on.pointercancel={gestures.cancel()}
+      on.pointerleave={gestures.leave()}
+    ></canvas>
+  </div>
 }
 
 fn description() -> Text {

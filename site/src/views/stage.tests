@@ -39,3 +39,10 @@ test "each bubble holds the thing on the card below it" {
   expect color_at(tab, 395.0, 626.0) == gold       // The sun's forehead.
   expect color_at(tab, 600.0, 626.0) == "#3f8549"  // The tree's crown.
 }
+
+// They cook over the barley, cook the snow, and ride on the sun.
+test "the people are drawn with what they chose for each need" {
+  tab = open_still("5-tkdic3s59qrltkdic")
+  expect color_at(tab, 580.0, 722.0) == gold       // The sun's chin.
+  expect color_at(tab, 205.0, 574.0) == "#aed3e6"  // The snowflake's middle.
+}
