@@ -110,16 +110,18 @@ body { background: var(--night); color: var(--ink) }
 .book {
   grid-area: book;
   display: grid;
-  grid-template-rows: auto minmax(0, 1fr);
+  grid-template: auto auto minmax(0, 1fr) / minmax(0, 1fr);
   min-height: 0;
   border-left: 2px solid var(--ink);
   background: var(--paper);
 }
 
-.book h2 { margin: 0; padding: 1.1rem 1.5rem 0.7rem; font-size: 1.45rem; font-weight: 400; font-style: italic; text-align: center }
+.book h2 { margin: 0; padding: 0.9rem 1.5rem 0.1rem; font-size: 1.45rem; font-weight: 400; font-style: italic; text-align: center }
+.book [role="tablist"] { justify-content: center; margin: 0; box-shadow: inset 0 -1px var(--rule); border: 0 }
+.book [role="tabpanel"] { display: grid; grid-template: minmax(0, 1fr) / minmax(0, 1fr); margin: 0; padding: 0 }
 .leaves { overflow-y: auto; padding: 0 1.75rem 2rem; outline-offset: -3px; scrollbar-color: var(--rule) transparent }
 
-.verse h3 {
+.leaves h3 {
   margin: 1.4rem 0 0.5rem;
   color: var(--faded);
   font-size: 0.75rem;
@@ -131,5 +133,20 @@ body { background: var(--night); color: var(--ink) }
 
 .verse .passage { margin-bottom: 0.6rem; font-size: 1.05rem; line-height: 1.55; animation: appear 0.7s }
 .verse:first-child h3 + .passage::first-letter { float: left; padding: 0.08em 0.1em 0 0; color: var(--kept); font-size: 3.3em; line-height: 0.85 }
+
+.passage .coined { outline: none; text-decoration: underline dotted rgb(39 87 154 / 0.5); text-underline-offset: 0.2em; cursor: help }
+
+.riddle { display: grid; grid-template-columns: 3.4rem minmax(0, 1fr); gap: 0.1rem 0.8rem; line-height: 1.25; text-align: left }
+.riddle .figure { grid-row: span 3; align-self: center }
+.riddle .coined { font-size: 1.1rem; text-decoration: none; cursor: auto }
+.riddle small { color: var(--faded); font-size: 0.85rem }
+
+.glossary ul { margin: 0; padding: 0; list-style: none }
+.known { display: grid; grid-template-columns: repeat(auto-fill, minmax(4.4rem, 1fr)); gap: 0.6rem 0.2rem }
+.known li { display: grid; justify-items: center; margin: 0; font-size: 0.85rem }
+.known .figure { width: 2.6rem }
+.lost li { margin: 0; padding: 0.6rem 0; border-top: 1px solid var(--rule) }
+.lost .figure { filter: grayscale(0.85); opacity: 0.7 }
+.aside { color: var(--faded); font-style: italic; text-align: center }
 
 @keyframes appear { from { opacity: 0 } }

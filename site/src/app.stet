@@ -2,6 +2,7 @@ import widgets/dialog
 import ./views/book { Book }
 import ./views/dock { Dock }
 import ./views/masthead { Masthead }
+import ./views/passage { RiddleDialog }
 import ./views/stage { Stage }
 
 view Page() {
@@ -9,6 +10,7 @@ view Page() {
     <Masthead/>
     <main class="world"><Stage/><Dock/></main>
     <Book/>
+    <RiddleDialog/>
     <dialog.ConfirmDialog/>
   </div>
 }

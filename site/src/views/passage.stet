@@ -1,4 +1,7 @@
-import ../story/narrator { Span }
+import widgets/dialog
+import widgets/tooltips
+import ../story/narrator { Coinage, Span }
+import ./riddle { Riddle }
 
 // A paragraph of the story, with the true names and the made-up ones each in their own ink.
 pub view Passage(spans: [Span]) {
@@ -7,8 +10,38 @@ pub view Passage(spans: [Span]) {
       match span {
         :prose(words) => "{words}"
         :kept_name(words) => <b class="kept">{words}</b>
-        :coinage(coinage) => <i class="coined">{coinage.words}</i>
+        :coinage(coinage) => <MadeUpName coinage={coinage}/>
       }
     }
   </p>
+}
+
+// Tab passes these by, since a story has about a hundred. The glossary serves the keyboard.
+view MadeUpName(coinage: Coinage) {
+  <tooltips.HoverCard delay={150ms}>
+    view label() {
+      <i
+        class="coined"
+        role="button"
+        tabindex="-1"
+        on.click={@opened = coinage}
+        on.keydown.enter={@opened = coinage}
+      >
+        {coinage.words}
+      </i>
+    }
+    <Riddle coinage={coinage}/>
+  </tooltips.HoverCard>
+}
+
+// A finger can't hover, so a press shows the same riddle in a dialog.
+var opened: Coinage? = none
+
+pub view RiddleDialog() {
+  if @opened is some(coinage) {
+    <dialog.Dialog aria-label={coinage.words} on.close={@opened = none}>
+      <Riddle coinage={coinage}/>
+      <footer><button on.click={@opened = none}>"Close"</button></footer>
+    </dialog.Dialog>
+  }
 }

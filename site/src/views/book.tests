@@ -1,0 +1,37 @@
+import test_tabs { css, wait }
+import ../playing { open_myth, take_turn }
+
+with test_tabs
+
+test "a made-up name explains itself in the words that there were when it was said" {
+  tab = open_myth("2-b")
+  tab.hover(css(".verse .coined", text: "a drift of sky foam"))
+  wait(500ms)
+  expect tab.texts(css(".riddle small"))
+    == ["Like the sky: high, weightless, blue.", "Like the foam: weightless, countless."]
+}
+
+test "a made-up name can be tapped" {
+  tab = open_myth("2-")
+  tab.tap(css(".verse .coined"))
+  wait(500ms)
+  expect tab.texts(css("dialog .riddle .coined")) == ["a drift of sky foam"]
+  tab.click("Close")
+  expect tab.count(css("dialog .riddle")) == 0
+}
+
+test "the glossary lists what exists, and finds new names for what sank" {
+  tab = open_myth("2-")
+  tab.click("Words")
+  first_words: List<Text> = ["sea", "sky", "foam", "curd", "churn", "rope", "gods"]
+  expect tab.texts(css(".known li")) == first_words and tab.is_visible("Nothing has sunk yet.")
+
+  take_turn(tab, 2)
+  expect tab.texts(css(".known li")) == first_words + ["fish"]
+  expect tab.texts(css(".lost .coined")) == ["rope churns", "hard fish foam"]
+
+  // Bells are hollow and loud, as drums are.
+  take_turn(tab, 1)
+  expect tab.texts(css(".lost .coined"))[2] == "churn bells"
+  expect not tab.is_visible("Nothing has sunk yet.")
+}

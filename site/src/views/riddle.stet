@@ -1,0 +1,17 @@
+import ../story/narrator { Coinage }
+import ./figure { Figure }
+
+// Explains a made-up name without giving away the true one.
+pub view Riddle(coinage: Coinage) {
+  <span class="riddle">
+    <Figure thing={coinage.thing}/>
+    <i class="coined">{coinage.words}</i>
+    for kin in coinage.kin key kin.name {
+      <small>
+        "Like the "
+        <b>{kin.name}</b>
+        ": {kin.features.map(feature => feature.name).join(", ")}."
+      </small>
+    }
+  </span>
+}
