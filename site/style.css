@@ -71,6 +71,8 @@ body { background: var(--night); color: var(--ink) }
 .onward { display: grid; flex: none; gap: 0.4rem; text-align: center }
 .onward small { color: var(--faded) }
 .onward .primary { height: auto; min-width: 11rem; padding: 0.75rem 1.4rem; border-radius: 2rem; font-size: 1.15rem }
+.keepsakes { display: grid; flex: none; gap: 0.35rem; outline: none }
+.keepsakes button { justify-content: start; border-radius: 2rem }
 
 .choice { display: grid; gap: 0.5rem; outline: none }
 .choice h2 { margin: 0; font-size: 1.05rem; font-weight: 400; text-align: center }

@@ -1,9 +1,20 @@
+import site
 import widgets/dialog
+import widgets/toasts
+import ./game
 import ./views/book { Book }
 import ./views/dock { Dock }
 import ./views/masthead { Masthead }
 import ./views/passage { RiddleDialog }
 import ./views/stage { Stage }
+
+const config = site.Config { base: "./" }
+
+task report_broken_link {
+  run while game.has_broken_link
+
+  toasts.show("That link doesn't hold a whole myth, so here is your own sea.", kind: :warning)
+}
 
 view Page() {
   <div class="page">
@@ -12,5 +23,6 @@ view Page() {
     <Book/>
     <RiddleDialog/>
     <dialog.ConfirmDialog/>
+    <toasts.ToastList/>
   </div>
 }

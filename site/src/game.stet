@@ -1,4 +1,5 @@
 // The myth that's being made, and how far its present step has got.
+import router
 import storage
 import ./phases { Phase, churning_time, settling_time }
 import ./rules/myth { Myth, from_code }
@@ -14,10 +15,20 @@ pub var phase = Phase.resting
 live saved = storage.slot("myth", "", on.outside_change: @phase = :resting)
 var first_seed = new_seed()
 
-pub live myth = from_code(@saved.value) else Myth(@first_seed)
+// A link shows someone's finished myth, and leaves the saved one alone.
+live visited = finished_myth(router.query("myth") else "")
+pub live is_visiting = @visited is not none
+pub live has_broken_link = router.query("myth") is not none and not @is_visiting
+
+pub live myth = @visited else from_code(@saved.value) else Myth(@first_seed)
 pub live gods = gods_of(@myth.seed)
 pub live narrator = Narrator(@myth.sea, @gods)
 pub live story = story_of(@myth, is_asking: @phase == :asking)
+
+fn finished_myth(code: Str) -> Myth? {
+  found = try from_code(code)
+  if found.step() == :finished { found } else { none }
+}
 
 // Brings on the next choice.
 pub fn go_on() {
@@ -71,4 +82,10 @@ task move_on {
     await sleep(settling_time)
     @phase = :resting
   }
+}
+
+task rest_on_changing_myths {
+  restart on @is_visiting
+
+  @phase = :resting
 }

@@ -25,7 +25,7 @@ pub view Book() {
     </tabs.Tabs>
     <tabs.Panel id="book">
       match @part {
-        :story => <Verses/>
+        :story => <Verses key={game.is_visiting}/>
         :words => <div class="leaves" tabindex="0" role="region" aria-label="The words">
           <Glossary/>
         </div>
@@ -37,7 +37,14 @@ pub view Book() {
 view Verses() {
   live paragraph_count = game.story.verses.sum(verse => verse.paragraphs.size)
 
-  <div class="leaves" tabindex="0" role="region" aria-label="The story" follow={@paragraph_count}>
+  // A visitor reads from the top, but a maker follows the newest verse.
+  <div
+    class="leaves"
+    tabindex="0"
+    role="region"
+    aria-label="The story"
+    follow={if not game.is_visiting { @paragraph_count }}
+  >
     for index, verse in game.story.verses key index {
       <section class="verse">
         <h3>{verse.heading}</h3>

@@ -7,6 +7,7 @@ import ../rules/things { Thing }
 import ../story/customs
 import ../story/story { latest_news }
 import ./figure { Figure }
+import ./keepsakes { Keepsakes }
 import ./passage { Passage }
 
 pub view Dock() {
@@ -60,7 +61,12 @@ view Pause() {
 
   <div class="pause">
     <div class="news" role="status">
-      if latest_news(game.myth, game.narrator) is some(news) {
+      if game.is_visiting {
+        <p>
+          "Someone churned this world, keeping twelve things and letting the rest sink. "
+          "Its storyteller has no words for what sank, and has had to make do."
+        </p>
+      } else if latest_news(game.myth, game.narrator) is some(news) {
         <Passage spans={news}/>
       } else {
         <p>
@@ -69,7 +75,9 @@ view Pause() {
         </p>
       }
     </div>
-    if game.myth.step() != :finished {
+    if game.myth.step() == :finished {
+      <Keepsakes/>
+    } else {
       <div class="onward">
         <button
           class="primary"

@@ -15,7 +15,11 @@ pub view Masthead() {
         }
       }
     </ol>
-    <button class="plain anew" on.click={await start_again()}>"New sea"</button>
+    if game.is_visiting {
+      <a class="anew" href="?">"Churn your own"</a>
+    } else {
+      <button class="plain anew" on.click={await start_again()}>"New sea"</button>
+    }
   </header>
 }
 

@@ -1,0 +1,56 @@
+import test_tabs { becomes_true, css, open_tab, wait }
+import ../playing { go_on, hoard, offered, open_myth }
+
+with test_tabs
+
+const finished = "3-bw4l78eqghsxwg74lq"
+
+test "a link shows a friend the same story, from its beginning" {
+  maker = open_myth(finished)
+  maker.click("Copy a link")
+  expect maker.is_visible("The link has been copied.")
+  link = maker.copied() else panic("nothing was copied")
+  expect link.starts_with("http") and link.ends_with("/?myth={finished}")
+
+  friend = open_tab("/?myth={finished}", browser: "friend")
+  expect friend.texts(css(".verse")) == maker.texts(css(".verse"))
+  expect friend.bounding_box(css(".verse:first-child")).y > 0.0
+  expect maker.bounding_box(css(".verse:first-child")).y < 0.0
+}
+
+test "visiting leaves your own myth as it was" {
+  tab = open_myth("2-b")
+  tab.visit("/?myth={finished}")
+  expect hoard(tab).size == 12 and not tab.is_visible("New sea")
+  tab.click("Churn your own")
+  expect hoard(tab) == ["fish"] and tab.is_visible("New sea")
+  go_on(tab)
+  tab.back()
+  expect hoard(tab).size == 12 and offered(tab).is_empty()
+}
+
+test "a link to a myth's earlier turn can't be used to get back what sank" {
+  tab = open_myth("2-b")
+  tab.visit("/?myth=2-")
+  expect hoard(tab) == ["fish"]
+  expect tab.is_visible("That link doesn't hold a whole myth, so here is your own sea.")
+}
+
+test "the story is copied whole" {
+  tab = open_myth(finished)
+  tab.click("Copy the story")
+  story = tab.copied() else panic("nothing was copied")
+  expect story.starts_with("The Book of the Sky Fish\n\nIn the beginning\n\n")
+  for passage in tab.texts(css(".verse .passage")) { expect story.contains("\n{passage}\n") }
+}
+
+test "the picture is saved under the story's title" {
+  tab = open_myth(finished)
+  tab.click("Save the picture")
+  expect becomes_true(10s, () => not tab.downloads().is_empty())
+  [picture] = tab.downloads() else panic("there's one picture")
+  expect picture.name == "the-book-of-the-sky-fish.png"
+
+  // A PNG's width and height are in its header.
+  expect picture.body.be32(16) == 2400 and picture.body.be32(20) == 1600
+}
