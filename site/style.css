@@ -152,3 +152,43 @@ body { background: var(--night); color: var(--ink) }
 .aside { color: var(--faded); font-style: italic; text-align: center }
 
 @keyframes appear { from { opacity: 0 } }
+
+/* On a narrow screen the book goes under the picture, and the page scrolls. */
+@media (max-width: 62rem) {
+  .page {
+    grid-template: "masthead" auto "world" auto "book" max(24rem, 75dvh) / minmax(0, 1fr);
+    height: auto;
+  }
+
+  .stage { aspect-ratio: 4 / 3; width: 100%; max-height: max(14rem, 100dvh - 13rem) }
+  .book { border-top: 2px solid var(--ink); border-left: 0 }
+  .leaves { padding-inline: max(1.25rem, 50% - 19rem) }
+}
+
+@media (min-width: 62.01rem) and (max-width: 75rem) {
+  .hoard li { width: 1.3rem; padding: 0.1rem }
+  .masthead h1 { font-size: 1.2rem }
+}
+
+@media (max-width: 46rem) {
+  .masthead { flex-wrap: wrap; gap: 0.4rem; padding-inline: 0.8rem }
+  .masthead h1 { font-size: 1.15rem }
+  .hoard { order: 1; justify-content: center; width: 100% }
+  .hoard li { flex: 0 1 1.65rem }
+
+  .dock { min-height: 13.5rem; padding-inline: 0.8rem }
+  .pause { flex-direction: column; gap: 0.7rem }
+  .news { flex: none; font-size: 1.02rem; text-align: center }
+  .keepsakes { display: flex; flex-wrap: wrap; justify-content: center }
+
+  .cards { gap: 0.4rem }
+  .offer { grid-template: auto auto 1fr / minmax(0, 1fr); justify-items: center; gap: 0.25rem; padding: 0.5rem 0.25rem; text-align: center }
+  .offer .figure { grid-row: auto; width: 3.2rem }
+  .offer .coined { font-size: 1rem }
+  .tiles { display: grid; grid-template-columns: repeat(4, minmax(0, 5.5rem)) }
+  .tile .figure { width: 2rem }
+}
+
+@media (prefers-reduced-motion: reduce) {
+  .verse .passage { animation: none }
+}

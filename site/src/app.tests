@@ -133,3 +133,19 @@ test "a new sea asks first, and stops a churning that was under way" {
   wait(2s)
   expect hoard(tab).is_empty() and offered(tab).is_empty() and tab.is_enabled("Churn the sea")
 }
+
+test "every kind of screen fits a phone, with its controls in sight" {
+  for code in ["2-", "6-kjmrwlftz8g2", "3-bw4l78eqghsxwg74lq"] {
+    tab = open_myth(code)
+    tab.resize(360, 740)
+    if tab.count(css(".onward")) > 0 { go_on(tab) }
+    dock = tab.bounding_box(css(".dock"))
+    expect not tab.overflows_horizontally(css("html")) and dock.y + dock.height <= 740.0
+    tab.close()
+  }
+}
+
+test "nothing that a person does at random breaks the page" {
+  set_time_limit(2m)
+  open_myth("10-qb6irxl7tzf").run_random_steps(40)
+}
