@@ -1,5 +1,5 @@
 import test_tabs { css, wait }
-import ../playing { open_myth, take_turn }
+import ../playing { go_on, open_myth, take_turn }
 
 with test_tabs
 
@@ -34,4 +34,13 @@ test "the glossary lists what exists, and finds new names for what sank" {
   take_turn(tab, 1)
   expect tab.texts(css(".lost .coined"))[2] == "churn bells"
   expect not tab.is_visible("Nothing has sunk yet.")
+}
+
+test "someone who turns to the book after a choice isn't pulled back" {
+  tab = open_myth("2-")
+  go_on(tab)
+  tab.click("Keep the sea gods")
+  tab.click("Words")
+  wait(2s)
+  expect tab.is_focused("Words")
 }

@@ -56,11 +56,13 @@ view Question(need: Need) {
   </div>
 }
 
+// The button takes the focus as it appears, and keeps it while it's out of use. If it waited until
+// it was ready, it would pull back someone who had gone to read the book.
 view Pause() {
   live is_ready = game.phase == :resting
 
   <div class="pause">
-    <div class="news" role="status">
+    <div class="news" id="news">
       if game.is_visiting {
         <p>
           "Someone churned this world, keeping twelve things and letting the rest sink. "
@@ -81,8 +83,9 @@ view Pause() {
       <div class="onward">
         <button
           class="primary"
-          disabled={not @is_ready}
-          autofocus={@is_ready}
+          aria-disabled={not @is_ready}
+          aria-describedby="news"
+          autofocus
           on.click={game.go_on()}
         >
           {invitation(game.myth.step())}
