@@ -55,6 +55,7 @@ pub fn Sea.keep(edit self, chosen: Thing) -> Bool {
   }
 
   claim every thing in old @sunk { @sunk.has(thing) }
+  claim every thing in @sunk { (old @sunk).has(thing) or (old @offer()).has(thing) }
 
   risen = @offer()
   if not risen.has(chosen) { return false }

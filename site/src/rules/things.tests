@@ -5,10 +5,12 @@ expect shared_count(:birds, :fish) == 5
 expect shared_count(:birds, :sky) == 3
 expect shared_count(:drums, :snow) == 0
 
-test "no feature is listed twice, so sharing is the same from either side" {
+test "for every pair of things, each feature that they share is counted once" {
   for a in Thing.all {
     expect Set.of(a.features).size == a.features.size
-    for b in Thing.all { expect shared_count(a, b) == shared_count(b, a) }
+    for b in Thing.all {
+      expect shared_count(a, b) == Feature.all.count(f => a.features.has(f) and b.features.has(f))
+    }
   }
 }
 

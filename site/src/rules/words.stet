@@ -1,5 +1,5 @@
-// The narrator's words. The names of things are private to this file, and the only way to get one
-// is through `words_for`, whose callers have to prove that the thing exists.
+// The narrator's words. They're private to this file, and the only way to get a thing's words is
+// through `words_for`, whose callers have to prove that the thing exists.
 import ./likeness { likeness }
 import ./sea { Sea }
 import ./things { Feature, Thing }

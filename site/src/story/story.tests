@@ -1,5 +1,5 @@
 import ../rules/myth { myth_after }
-import ../rules/things { Feature, creatable_things }
+import ../rules/things { Feature, creatable_things, first_things }
 import ./giveaways { named_in }
 
 fn every_line() -> List<Text> {
@@ -81,4 +81,53 @@ test "the ending depends on whether the birds were kept" {
     .ends_with(
       "swam a school of sky fish.\n\nYou may have another word for that. We never felt the need.\n"
     )
+}
+
+// Works out for itself how much each existing thing shares with each missing one in the paragraph.
+fn expect_closest(paragraph: Paragraph, kept: [Thing]) {
+  for span in paragraph {
+    :coinage(coinage) = span else continue
+    shares = (first_things + kept).map(other => {
+      other.features.count(feature => coinage.thing.features.has(feature))
+    })
+
+    expect coinage.kin.map(kin => kin.features.size) == shares.sorted().reversed()[..2]
+
+    // The words that are said name those two things, and no others.
+    expect named_in(coinage.words) == named_in(coinage.kin.map(kin => kin.name).join(" "))
+  }
+}
+
+test "every made-up name comes from the two things that shared most with it at that moment" (
+  seed: u32,
+  picks: [u8; 18],
+) {
+  myth = myth_after(seed, picks)
+  (kept, verses) = (myth.sea.kept, story_of(myth).verses)
+  for paragraph in verses[0].paragraphs { expect_closest(paragraph, []) }
+  for turn in 0..12 {
+    spans = verses[turn + 1].paragraphs[0] + verses[turn + 1].paragraphs[1]
+    naming = spans.find(:kept_name(Narrator(myth.sea, gods_of(seed)).name(kept[turn])))
+      else panic("every turn brings a name")
+    expect_closest(spans[..naming], kept[..turn])
+    expect_closest(spans[naming..], kept[..turn + 1])
+  }
+
+  for verse in verses[13..] {
+    for paragraph in verse.paragraphs { expect_closest(paragraph, kept) }
+  }
+}
+
+test "the story tells which thing met each need" {
+  story = story_of(myth_after(7, [0; 18])).text()
+  for deed in [
+    "They cooked over the wind. They held",
+    "They cooked the mushrooms. The first cook",
+    "The lover came with the rivers. They were combed",
+    "learned from the moths. It was to go round",
+    "They rode on the wolves. They ran",
+    "They steered by the grass. They went wherever",
+  ] {
+    expect story.contains(deed)
+  }
 }
