@@ -1,4 +1,5 @@
 import test_tabs { css, open_tab, role, wait }
+import ./art/animals
 import ./playing { go_on, hoard, offered, open_myth, take_turn }
 import ./rules/things { Thing }
 import ./story/giveaways { named_in }
@@ -24,6 +25,7 @@ test "churning brings up three things, and keeping one gives the story its name"
   expect offered(tab) == ["the shining sea foam", "the sea gods", "the rope churns"]
   expect tab.texts(css(".offer small"))[1] == "gliding, wet, shining"
   expect tab.count(css(".kept")) == 0
+  expect tab.attribute(css(".offer:nth-child(2) path:first-child"), "d") == animals.fish()[0].path
 
   tab.click("Keep the sea gods")
   expect tab.is_visible("Turn 2 of 12") and tab.is_visible("The Book of the Sky Fish")
@@ -67,7 +69,11 @@ test "the people are offered what was kept, less what they've used" {
 
 test "a double click on the way to a choice doesn't make the choice" {
   tab = open_myth("7-ivn39rguoe5a")
-  tab.double_click("Let the gods rest")
+  (dock, button) = (tab.bounding_box(css(".dock")), tab.bounding_box("Let the gods rest"))
+
+  // This point is on the button, and then on one of the tiles that take its place.
+  tab.point_at(css(".dock"), button.x + 50.0 - dock.x, button.y + 35.0 - dock.y)
+  tab.double_click(css(".dock"))
   expect tab.count(css(".tile")) == 12
 }
 

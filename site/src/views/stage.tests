@@ -40,9 +40,20 @@ test "each bubble holds the thing on the card below it" {
   expect color_at(tab, 600.0, 626.0) == "#3f8549"  // The tree's crown.
 }
 
-// They cook over the barley, cook the snow, and ride on the sun.
+// In the order of the needs, they use the barley, the snow, the moon, the flowers, the sun and the
+// fire.
 test "the people are drawn with what they chose for each need" {
-  tab = open_still("5-tkdic3s59qrltkdic")
+  tab = open_still("5-tkdic3s59qrltkdscl")
+  expect color_at(tab, 205.0, 574.0) == "#aed3e6"  // The middle of the snowflake.
+  expect color_at(tab, 968.0, 612.0) == milk       // The back of the moon's head.
+  expect color_at(tab, 1129.0, 561.0) == gold      // The middle of the flower.
   expect color_at(tab, 580.0, 722.0) == gold       // The sun's chin.
-  expect color_at(tab, 205.0, 574.0) == "#aed3e6"  // The snowflake's middle.
+  expect color_at(tab, 719.0, 647.0) == "#d9482f"  // The top of the fire.
 }
+
+test "the sun brings daylight, and the moon doesn't" {
+  expect is_daylight(open_still("10-c"))
+  expect not is_daylight(open_still("5-tkd"))
+}
+
+fn is_daylight(tab: BrowserTab) -> Bool { tab.color_at(css("canvas"), 4.0, 4.0).b > 120 }
