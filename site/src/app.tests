@@ -57,6 +57,7 @@ test "the people are offered what was kept, less what they've used" {
   tab = open_myth("7-ivn39rguoe5a")
   tab.click("Let the gods rest")
   expect tab.is_visible("What will they cook over?") and tab.texts(css(".tile")) == hoard(tab)
+  wait(500ms)
   tab.click("wolves")
   expect tab.texts(css(".news")) == [
     "They cooked over the wolves. They pant on it, in a ring. You get about a third of it back.",
@@ -73,7 +74,12 @@ test "a double click on the way to a choice doesn't make the choice" {
 
   // This point is on the button, and then on one of the tiles that take its place.
   tab.point_at(css(".dock"), button.x + 50.0 - dock.x, button.y + 35.0 - dock.y)
-  tab.double_click(css(".dock"))
+  for _ in 0..2 {
+    tab.pointer_down()
+    tab.pointer_up()
+    wait(100ms)
+  }
+
   expect tab.count(css(".tile")) == 12
 }
 

@@ -20,7 +20,7 @@ pub view Dock() {
   </div>
 }
 
-// The options appear under the pointer, where the second half of a double click would choose one.
+// The cards appear under the pointer, where someone who keeps on clicking would choose one.
 fn pick(thing: Thing, event: PointerEvent) {
   if event.click_count <= 1 { game.choose(thing) }
 }
@@ -42,12 +42,21 @@ view Offer() {
   </div>
 }
 
+// The tiles take the button's place at once, so they wait a moment before they can be pressed.
+// Otherwise the second half of a double click or a double tap would choose one.
 view Question(need: Need) {
+  var is_ready = false
+
+  task get_ready {
+    await sleep(400ms)
+    @is_ready = true
+  }
+
   <div class="choice" role="group" aria-labelledby="question" tabindex="-1" autofocus>
     <h2 id="question">{customs.question(need)}</h2>
     <div class="tiles">
       for thing in game.myth.options() key thing {
-        <button class="plain tile" on.click={pick(thing, event)}>
+        <button class="plain tile" on.click={if @is_ready { game.choose(thing) }}>
           <Figure thing={thing}/>
           {game.narrator.name(thing)}
         </button>

@@ -48,7 +48,7 @@ test "the people are drawn with what they chose for each need" {
   expect color_at(tab, 968.0, 612.0) == milk       // The back of the moon's head.
   expect color_at(tab, 1129.0, 561.0) == gold      // The middle of the flower.
   expect color_at(tab, 580.0, 722.0) == gold       // The sun's chin.
-  expect color_at(tab, 719.0, 647.0) == "#d9482f"  // The top of the fire.
+  expect color_at(tab, 718.0, 683.0) == gold       // The heart of the fire.
 }
 
 test "the sun brings daylight, and the moon doesn't" {
