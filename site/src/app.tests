@@ -105,6 +105,20 @@ test "a reload brings back nothing that sank, and doesn't change what's about to
   expect tab.texts(css(".verse")) == story and offered(tab) == offer and hoard(tab).size == 1
 }
 
+test "the name on a card sinks with it, and a reload doesn't bring it back" {
+  tab = open_myth("16642-")
+  go_on(tab)
+  expect offered(tab) == ["the singing rope churns", "the sky god", "the sea gods"]
+  tab.click("Keep the sky god")
+  wait(1500ms)
+  for _ in 0..2 {
+    go_on(tab)
+    expect offered(tab) == ["the swift rope gods", "the singing sea gods", "the churn foam"]
+    expect tab.is_visible("Keep the singing sea gods")
+    tab.reload()
+  }
+}
+
 test "what sinks in one tab is no longer offered in another" {
   first = open_myth("2-")
   second = open_tab("/")

@@ -1,4 +1,4 @@
-import ../rules/myth { myth_after }
+import ../rules/myth { from_code, myth_after }
 import ../rules/things { Feature, creatable_things, first_things }
 import ./giveaways { named_in }
 
@@ -130,4 +130,43 @@ test "the story tells which thing met each need" {
   ] {
     expect story.contains(deed)
   }
+}
+
+fn story_text(code: Str) -> Text {
+  story_of(from_code(code) else panic("{code} is a myth")).text()
+}
+
+test "the frogs don't rise under the name that the fish sank under" {
+  story = story_text("16642-coqf7hgp0wiafqaihw")
+  expect story.contains("Up came the singing rope churns, the sky god and the sea gods.")
+  expect story.contains("Up came the swift rope gods, the singing sea gods and the churn foam.")
+}
+
+test "the snow isn't caught under the name that the moon sank under" {
+  story = story_text("143-pk3ziwhnmsvepk3ziw")
+  expect story.contains("The sky sea and the sea foam sank")
+  expect story.contains(
+    "Up came the singing pearl churns, the sea pearls and the falling sea foam."
+  )
+  expect story.contains("Ilvombe caught the falling sea foam.")
+  expect story.contains("still wet: snow.")
+}
+
+test "the sea horse sinks with the sea horses" {
+  story = story_text("220-4gi0hv8trs2m4gi0hv")
+  expect story.contains("The weightless sea horse tried to keep up")
+  expect story.contains("the sea horses went back to the bottom")
+  expect story.contains("Up came the rope god, the weightless sea horse and")
+}
+
+test "the flowers may keep the name that they sank under, but the barley can't have it" {
+  story = story_text("75-reojg4cnl957reojg4")
+  expect story.contains("the curd grass sank") and story.contains("The curd grass stole from it")
+  expect story.contains("You would have said the tall curd grass.")
+}
+
+test "the birds can still be sky fish after they've sunk" {
+  story = story_text("3-bw4l78eqghsxwg74lq")
+  expect story.starts_with("The Book of the Sky Fish\n")
+  expect story.contains("over them swam a school of sky fish.")
 }

@@ -1,4 +1,4 @@
-import test_tabs { css, wait }
+import test_tabs { css, open_tab, wait }
 import ../playing { go_on, open_myth, take_turn }
 
 with test_tabs
@@ -34,6 +34,14 @@ test "the glossary lists what exists, and finds new names for what sank" {
   take_turn(tab, 1)
   expect tab.texts(css(".lost .coined"))[2] == "churn bells"
   expect not tab.is_visible("Nothing has sunk yet.")
+}
+
+test "the glossary doesn't give the fish the name that the birds sank under" {
+  tab = open_tab("/?myth=8-ohejwmug0s53ohejwm")
+  expect tab.has_text(css(".verse"), "The rain whales and the peach flowers are down there still.")
+  tab.click("Words")
+  expect tab.texts(css(".lost .coined")).filter(name => name.ends_with("rain whales"))
+    == ["shining rain whales"]
 }
 
 test "someone who turns to the book after a choice isn't pulled back" {
