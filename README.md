@@ -28,14 +28,26 @@ It's written in Stet, whose pages are experimental, and it has been tried only i
 **A missing thing is described through the existing things that share the most features with it.**
 - Proved: its name is built from two different existing things. No existing thing shares more
   features with it than the nearer of them, and no third thing shares more than the other.
-- Only tested: counting the shared features (for every pair), turning the two things into words,
-  and that no two things are called the same at one moment.
+- Proved: any adjective in its name is one of its own features, and no two missing things are given
+  the same two things and adjectives at one moment.
+- Only tested: counting the shared features (for every pair), turning a name into words, that no two
+  things come out in the same words at one moment, and that there's always a name left to give.
 
 **Anything allowed to sink is never offered again.**
 - Proved: keeping a thing sinks the rest of its offer and nothing else, no choice brings back what
   has sunk, and no offer or list of options includes it.
 - Only tested: that twelve turns offer all 36 things once each, and that a reload, a second tab or
   an edited link doesn't undo a choice.
+
+**When a thing sinks, the name on its card sinks with it.** For the rest of that myth, no other thing
+is offered or spoken of under that name. One that would have been is named from the same two things,
+and gets an adjective. Single and plural are one name, but a different adjective, or one more or
+less, makes another. The thing that sank may still go by its old name, or get a new one. What was
+said before it sank stays as it was said.
+- Proved: a turn records the name that each newly sunk thing had, and keeps all the earlier records.
+  No thing is given a name that's recorded for another.
+- Only tested: that the narrator is taken through every turn, that the recorded name is the one on
+  the card, that it doesn't come back in the words themselves, and that no verse changes once told.
 
 **The people use only what you kept.**
 - Proved: whatever they've used for a need was kept, and never sank.
@@ -52,9 +64,10 @@ Nothing about the picture is proved. Tests read back a few of its pixels.
 - The page's title isn't the narrator's, so it may say "Birds". Drawings and features may give a
   missing thing away too, since you have to know what you're choosing.
 - If two things are equally near, the newer comes first. For second place, the one that adds more
-  wins. If two missing things come to the same name, one of them gets an adjective.
+  wins. If two missing things come to the same name, one of them gets an adjective, or
+  several if need be.
 - The fish rise in the first two turns and the birds in the last. The rest is chance.
-- **New sea** starts another myth, in which everything can rise again.
+- **New sea** starts another myth, in which everything can rise again and every name is free.
 
 ## The code
 

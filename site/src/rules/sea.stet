@@ -37,6 +37,15 @@ pub fn Sea.has(self, thing: Thing) -> Bool { first_things.has(thing) or @kept.ha
 // Everything that exists, oldest first.
 pub fn Sea.existing(self) -> List<Thing> { first_things + @kept }
 
+// The sea as it was after its first `count` turns.
+pub fn Sea.after_turns(self, count: Int) -> Sea {
+  require 0 <= count <= @kept.size
+
+  var sunk = @sunk
+  sunk.truncate(count * (offer_size - 1))
+  Sea { order: @order, kept: @kept[..count], sunk }
+}
+
 // What rises at this turn. Nothing does once the churning is over.
 pub fn Sea.offer(self) -> List<Thing> {
   claim every thing in result { not @sunk.has(thing) and not @kept.has(thing) }

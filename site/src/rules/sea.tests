@@ -30,6 +30,13 @@ test "a thing that has sunk, been kept or not yet risen can't be kept" {
   expect sea.has(second) and sea.has(:foam) and not sea.has(first)
 }
 
+test "a sea can say how it was at each earlier turn" (seed: u32, picks: [Pick; 12]) {
+  sea = sea_after(seed, picks)
+  for turn in 0..=12 {
+    expect sea.after_turns(turn) == sea_after(seed, picks[..turn])
+  }
+}
+
 expect Sea(1).offer() != Sea(2).offer()
 
 // A sea from which just these have been kept.

@@ -86,32 +86,100 @@ pub fn compound(sea: Sea, missing: Thing) -> Compound {
   Compound { modifier: found.next, head: found.nearest }
 }
 
-// What the narrator can say at one moment of the myth.
-pub type Lexicon { pub readonly sea: Sea, epithets: Map<Thing, Text> }
+// What a missing thing is called, in the single or the plural. The adjectives are always in the
+// order of `Feature`, so that two names never differ by their order alone.
+data Name { adjectives: List<Feature>, compound: Compound }
 
-// When several missing things come to the same compound, the later ones each get an epithet, so
-// that "sky foam" and "falling sky foam" are never confused.
-pub fn Lexicon.new(sea: Sea) -> Lexicon {
-  var taken = Set<(Compound, Text)>(), epithets = Map<Thing, Text>()
-  for thing in Thing.all {
-    if sea.has(thing) { continue }
-    name = compound(sea, thing)
-    epithet = possible_epithets(thing, name).first_where(words => not taken.has((name, words)))
-      else panic("every thing has enough features to tell it from the rest")
-    taken.add((name, epithet))
-    epithets[thing] = epithet
-  }
-
-  Lexicon { sea, epithets }
+spec fn fits(name: Name, thing: Thing, sea: Sea) -> Bool {
+  name.compound == compound(sea, thing)
+    and sea.has(name.compound.modifier)
+    and sea.has(name.compound.head)
+    and name.adjectives.all(feature => thing.has(feature))
 }
 
-// The best are the shortest, and then those that add something to what the compound says.
-fn possible_epithets(thing: Thing, name: Compound) -> List<Text> {
-  features =
-    thing.features.sorted_by(feature => name.head.has(feature) or name.modifier.has(feature))
-  [""]
-    + features.map(feature => "{feature.name} ")
-    + features[1..].map(feature => "{features[0].name} {feature.name} ")
+// What the narrator can say at one moment of the myth. `sunk_names` has the name that was on the
+// card of each thing that has sunk.
+pub type Lexicon { pub readonly sea: Sea, names: Map<Thing, Name>, sunk_names: Map<Thing, Name> }
+  // Nothing has the name that another thing sank under.
+  claim every thing, name in @names {
+    every gone, sunk_name in @sunk_names { name != sunk_name or thing == gone }
+  }
+  // No two things have the same name.
+  claim every thing, name in @names {
+    every other, other_name in @names { name != other_name or thing == other }
+  }
+  // To avoid a name, a thing only ever takes adjectives, and they're true of it.
+  claim every thing, name in @names { fits(name, thing, @sea) }
+
+// A name depends on the names that have sunk, so this goes through all of the sea's turns.
+pub fn Lexicon.new(sea: Sea) -> Lexicon {
+  var lexicon = name_everything(sea.after_turns(0), Map())
+  for turn in 1..=sea.kept.size { lexicon = lexicon.next(sea.after_turns(turn)) }
+  lexicon
+}
+
+// The lexicon of the next turn, whose sea is `later`.
+pub fn Lexicon.next(take self, later: Sea) -> Lexicon {
+  require later.kept.size == @sea.kept.size + 1
+  claim result.sea == later
+  claim every gone, name in @sunk_names { result.sunk_names.get(gone) == name }
+  claim every gone in later.sunk {
+    @sunk_names.has(gone) or result.sunk_names.get(gone) == @names.get(gone)
+  }
+
+  spec before = self
+  var sunk_names = @sunk_names
+  for index, thing in later.sunk {
+    invariant every gone in later.sunk[..index] { sunk_names.has(gone) }
+    invariant every gone, name in sunk_names {
+      before.sunk_names.has(gone) or before.names.get(gone) == name
+    }
+
+    if not sunk_names.has(thing) { sunk_names[thing] = @names[thing] }
+  }
+
+  name_everything(later, sunk_names)
+}
+
+// A thing gets adjectives if an earlier one has come to the same name, or another has sunk under
+// it. So "sky foam" and "falling sky foam" are never confused.
+fn name_everything(sea: Sea, take sunk_names: Map<Thing, Name>) -> Lexicon {
+  var names = Map<Thing, Name>()
+  for thing in Thing.all {
+    invariant every named, name in names { fits(name, named, sea) }
+
+    if sea.has(thing) { continue }
+    name = possible_names(thing, compound(sea, thing))
+        .first_where(name => is_free(name, thing, names) and is_free(name, thing, sunk_names))
+      else panic("no other thing has all of this one's features")
+    names[thing] = name
+  }
+
+  Lexicon { sea, names, sunk_names }
+}
+
+fn is_free(name: Name, thing: Thing, owners: Map<Thing, Name>) -> Bool {
+  owners.all((owner, owned) => owner == thing or owned != name)
+}
+
+// The best are the shortest, and then those that add something to what the compound says. The last
+// has all of the thing's features, so nothing else can have taken it.
+fn possible_names(thing: Thing, compound: Compound) -> List<Name> {
+  claim every name in result {
+    name.compound == compound and name.adjectives.all(feature => thing.has(feature))
+  }
+
+  features = thing.features.sorted_by(
+    feature => compound.head.has(feature) or compound.modifier.has(feature)
+  )
+  [name_with([], compound)]
+    + features.map(feature => name_with([feature], compound))
+    + features[1..].map(feature => name_with([features[0], feature], compound))
+    + List.filled_by(features.size - 2, extra => name_with(features[..3 + extra], compound))
+}
+
+fn name_with(adjectives: [Feature], compound: Compound) -> Name {
+  Name { adjectives: adjectives.sorted_by(feature => Int(feature)), compound }
 }
 
 // The narrator's words for a thing, whether or not it exists.
@@ -120,10 +188,10 @@ pub fn Lexicon.say(self, thing: Thing, form: Form = :plain) -> Text {
     return inflect(words_for(@sea, thing), "", form, is_single(thing))
   }
 
-  name = compound(@sea, thing)
-  epithet = @epithets.get(thing) else panic("every missing thing has an epithet")
-  prefix = "{epithet}{words_for(@sea, name.modifier).one} "
-  inflect(words_for(@sea, name.head), prefix, form, is_single(thing))
+  name = @names.get(thing) else panic("every missing thing has a name")
+  adjectives = name.adjectives.map(feature => "{feature.name} ").join("")
+  prefix = "{adjectives}{words_for(@sea, name.compound.modifier).one} "
+  inflect(words_for(@sea, name.compound.head), prefix, form, is_single(thing))
 }
 
 // Puts `prefix` before the noun, in a form that has one.

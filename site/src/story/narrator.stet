@@ -21,6 +21,11 @@ pub type Narrator { lexicon: Lexicon, gods: Gods }
 
 pub fn Narrator.new(sea: Sea, gods: Gods) -> Narrator { Narrator { lexicon: Lexicon(sea), gods } }
 
+// The narrator of the next turn, whose sea is `later`.
+pub fn Narrator.next(self, later: Sea) -> Narrator {
+  Narrator { lexicon: @lexicon.next(later), gods: @gods }
+}
+
 pub fn Narrator.name(self, thing: Thing) -> Text { @lexicon.say(thing) }
 
 pub fn Narrator.tell(self, line: Str) -> Paragraph {

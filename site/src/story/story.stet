@@ -27,7 +27,7 @@ pub fn story_of(myth: Myth, is_asking: Bool = false) -> Story {
     risen = sea.offer()
     var verse = rising_verse(narrator, turn, risen)
     if not sea.keep(kept) { panic("a myth keeps only what rose") }
-    later = Narrator(sea, gods)
+    later = narrator.next(sea)
     verse.paragraphs.push(keeping(narrator, later, Int(myth.seed), turn, risen, kept))
     verses.push(verse)
     narrator = later
