@@ -32,7 +32,11 @@ fn rising_order(seed: Int) -> List<Thing> {
 }
 
 // Whether the thing exists.
-pub fn Sea.has(self, thing: Thing) -> Bool { first_things.has(thing) or @kept.has(thing) }
+pub fn Sea.has(self, thing: Thing) -> Bool {
+  claim result == (not thing.is_creatable() or @kept.has(thing))
+
+  first_things.has(thing) or @kept.has(thing)
+}
 
 // Everything that exists, oldest first.
 pub fn Sea.existing(self) -> List<Thing> { first_things + @kept }

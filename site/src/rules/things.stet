@@ -94,11 +94,40 @@ pub table Thing | features: [Feature] {
 // These are there before the first turn, so that the narrator has something to start from.
 pub const first_things: List<Thing> = [:sea, :sky, :foam, :curd, :churn, :rope, :gods]
 
-pub fn Thing.is_creatable(self) -> Bool { not first_things.has(self) }
+pub fn Thing.is_creatable(self) -> Bool {
+  claim result == (self is not (:sea | :sky | :foam | :curd | :churn | :rope | :gods))
+
+  not first_things.has(self)
+}
 
 pub fn creatable_things() -> List<Thing> { Thing.all.filter(thing => thing.is_creatable()) }
 
-pub fn Thing.has(self, feature: Feature) -> Bool { @features.has(feature) }
+pub fn Thing.has(self, feature: Feature) -> Bool {
+  claim result == any own in @features { own == feature }
+
+  @features.has(feature)
+}
 
 // How many features the two things have in common.
-pub fn shared_count(a: Thing, b: Thing) -> Int { a.features.count(feature => b.has(feature)) }
+pub fn shared_count(a: Thing, b: Thing) -> Int {
+  // This goes by the list of all features, so it's false if a row of the table has one twice.
+  claim result == Feature.all.count(feature => a.features.has(feature) and b.features.has(feature))
+
+  prove has_no_repeats(a.features) by { cases a }
+  proof counts_agree(a.features, Feature.all, b.features)
+  a.features.count(feature => b.has(feature))
+}
+
+pub spec fn has_no_repeats<T: Exact>(items: [T]) -> Bool { items.all_distinct(item => item) }
+
+// Counting along a row gives the same as counting along a longer list that has all of the row.
+proof fn counts_agree(row: [Feature], all: [Feature], other: [Feature]) {
+  require has_no_repeats(row), has_no_repeats(all), every feature in row { all.has(feature) }
+  claim row.count(feature => other.has(feature))
+    == all.count(feature => row.has(feature) and other.has(feature))
+
+  from_row = row.filter(feature => other.has(feature))
+  from_all = all.filter(feature => row.has(feature) and other.has(feature))
+  pigeonhole(from_row, feature => feature, from_all)
+  pigeonhole(from_all, feature => feature, from_row)
+}
