@@ -39,5 +39,12 @@ test "a sea can say how it was at each earlier turn" (seed: u32, picks: [Pick; 1
 
 expect Sea(1).offer() != Sea(2).offer()
 
-// A sea from which just these have been kept.
-pub fn sea_with(kept: [Thing]) -> Sea { Sea { order: [], kept } }
+// A sea from which just these have been kept. What sank beside them is the last things in the
+// table.
+pub fn sea_with(kept: [Thing]) -> Sea {
+  var order = creatable_things().filter(thing => not kept.has(thing)).reversed()
+  for turn, thing in kept { order.insert(turn * offer_size, thing) }
+  var sea = Sea { order }
+  for thing in kept { expect sea.keep(thing) }
+  sea
+}
