@@ -1,7 +1,7 @@
 // One whole myth: twelve things kept from a sea, and then six of them put to use.
 import ./needs { Need }
 import ./sea { Sea }
-import ./things { Thing }
+import ./things { Thing, has_no_repeats }
 
 pub type Step = churning(turn: Int) | living(Need) | finished
 
@@ -9,17 +9,50 @@ pub type Step = churning(turn: Int) | living(Need) | finished
 pub type Myth { pub readonly seed: u32, pub readonly sea: Sea, pub readonly used: List<Thing> = [] }
   // The people use only what was kept, and so never anything that sank.
   claim every thing in @used { @sea.kept.has(thing) and not @sea.sunk.has(thing) }
+  // No thing serves twice.
+  claim has_no_repeats(@used)
+  // There are six needs, and none is met until the churning is over.
+  claim @used.size <= 6 and (@used.is_empty() or @sea.kept.size == 12)
+  // A choice is forever.
+  claim every method {
+    @seed == old @seed and @sea.kept.starts_with(old @sea.kept) and @used.starts_with(old @used)
+  }
 
-pub fn Myth.new(seed: u32) -> Myth { Myth { seed, sea: Sea(seed) } }
+pub fn Myth.new(seed: u32) -> Myth {
+  claim result.seed == seed and result.choices().is_empty()
+
+  Myth { seed, sea: Sea(seed) }
+}
 
 pub fn Myth.step(self) -> Step {
+  claim match result {
+    :churning(turn) => turn == @sea.kept.size and turn < 12
+    :living(need) => @sea.kept.size == 12 and Int(need) == @used.size
+    :finished => @sea.kept.size == 12 and @used.size == 6
+  }
+
   if not @sea.offer().is_empty() { return :churning(@sea.kept.size) }
   :living(Need.all.get(@used.size) else return :finished)
 }
 
 // What can be chosen at this step. No thing serves two needs.
 pub fn Myth.options(self) -> List<Thing> {
-  claim every thing in result { not @sea.sunk.has(thing) }
+  claim every thing in result { not @sea.sunk.has(thing) and not @used.has(thing) }
+  claim if @sea.kept.size < 12 { result == @sea.offer() and result.size == 3 }
+
+  // The people may choose anything that was kept and hasn't served yet.
+  claim if @sea.kept.size == 12 and @used.size < 6 {
+    every thing: Thing {
+      result.has(thing) == (@sea.kept.has(thing) and not @used.has(thing))
+    }
+  }
+
+  // Nobody is ever left with nothing to choose, until the myth is finished.
+  claim result.is_empty() == (@used.size == 6)
+
+  prove if @sea.kept.all(thing => @used.has(thing)) { @sea.kept.size <= @used.size } by {
+    pigeonhole(@sea.kept, thing => thing, @used)
+  }
 
   match @step() {
     :churning(_) => @sea.offer()
@@ -31,7 +64,7 @@ pub fn Myth.options(self) -> List<Thing> {
 // Returns false if the thing isn't one of the options.
 pub fn Myth.choose(edit self, thing: Thing) -> Bool {
   claim result == (old @options()).has(thing)
-  claim if not result { identical(self, old self) }
+  claim if result { @choices() == old @choices() + [thing] } else { identical(self, old self) }
   claim every gone in old @sea.sunk { @sea.sunk.has(gone) }
 
   if not @options().has(thing) { return false }
@@ -43,7 +76,12 @@ pub fn Myth.choose(edit self, thing: Thing) -> Bool {
 // Every choice so far, in order.
 pub fn Myth.choices(self) -> List<Thing> { @sea.kept + @used }
 
-pub fn Myth.used_for(self, need: Need) -> Thing? { @used.get(Int(need)) }
+pub fn Myth.used_for(self, need: Need) -> Thing? {
+  claim (result is none) == (Int(need) >= @used.size)
+  claim if result is some(thing) { thing == @used[Int(need)] and @sea.kept.has(thing) }
+
+  @used.get(Int(need))
+}
 
 // Each thing is one character of a code.
 const letters = "abcdefghijklmnopqrstuvwxyz0123456789"
