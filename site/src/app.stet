@@ -2,6 +2,7 @@ import site
 import widgets/dialog
 import widgets/toasts
 import ./game
+import ./rules/words
 import ./views/book { Book }
 import ./views/dock { Dock }
 import ./views/masthead { Masthead }
@@ -9,6 +10,9 @@ import ./views/passage { RiddleDialog }
 import ./views/stage { Stage }
 
 const config = site.Config { base: "./" }
+
+// Nothing can look up a thing's words in some other sea than its narrator's.
+claim never uses words.words_for except [words.Lexicon.say]
 
 task report_broken_link {
   run while game.has_broken_link

@@ -6,6 +6,7 @@ pub data Likeness { nearest: Thing, next: Thing }
 
 // The two existing things that share the most features with `missing`.
 pub fn likeness(sea: Sea, missing: Thing) -> Likeness {
+  claim never panics
   claim sea.has(result.nearest) and sea.has(result.next) and result.nearest != result.next
   claim every other: Thing {
     if sea.has(other) {

@@ -15,7 +15,9 @@ pub type Sea {
   claim every thing in @sunk { not @kept.has(thing) }
   // Every creatable thing has one place in the order, and nothing else has any.
   claim is_whole_order(@order)
+  // Only creatable things are kept or sink, and none is kept twice.
   claim has_no_repeats(@kept) and @kept.all(thing => thing.is_creatable())
+  claim @sunk.all(thing => thing.is_creatable())
   // Each turn so far took the next three things in the order, kept one and sank the other two.
   claim @kept.size <= 12 and @sunk.size == 2 * @kept.size
   claim every turn in 0..@kept.size { is_shared_out(@order, @kept, @sunk, turn) }
@@ -104,6 +106,11 @@ pub fn Sea.after_turns(self, count: Int) -> Sea {
   var sunk = @sunk
   sunk.truncate(count * (offer_size - 1))
   Sea { order: @order, kept: @kept[..count], sunk }
+}
+
+// Whether this is what `earlier` became in one turn.
+pub spec fn Sea.follows(self, earlier: Sea) -> Bool {
+  @kept.size == earlier.kept.size + 1 and @after_turns(earlier.kept.size) == earlier
 }
 
 // What rises at this turn. Nothing does once the churning is over.

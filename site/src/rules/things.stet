@@ -108,6 +108,12 @@ pub fn Thing.has(self, feature: Feature) -> Bool {
   @features.has(feature)
 }
 
+// So all of a creatable thing's features together are enough to tell it from any other.
+pub proof fn has_a_feature_of_its_own(thing: Thing, other: Thing) {
+  require thing.is_creatable(), other != thing
+  claim not thing.features.all(feature => other.features.has(feature)) by { cases thing, other }
+}
+
 // How many features the two things have in common.
 pub fn shared_count(a: Thing, b: Thing) -> Int {
   // This goes by the list of all features, so it's false if a row of the table has one twice.

@@ -2,7 +2,9 @@
 // through `words_for`, whose callers have to prove that the thing exists.
 import ./likeness { likeness }
 import ./sea { Sea }
-import ./things { Feature, Thing }
+import ./things { Feature, Thing, has_a_feature_of_its_own }
+
+part proofs/words
 
 // For fish, these forms give "fish", "a school of fish", "swam" and "bubbling".
 pub type Form = plain | group | moved | sound
@@ -97,6 +99,19 @@ spec fn fits(name: Name, thing: Thing, sea: Sea) -> Bool {
     and name.adjectives.all(feature => thing.has(feature))
 }
 
+spec fn has_every_feature(name: Name, thing: Thing) -> Bool {
+  thing.features.all(feature => name.adjectives.has(feature))
+}
+
+// A name that has all of a thing's features is left for that thing.
+spec fn leaves_last_names_free(owners: Map<Thing, Name>) -> Bool {
+  every owner, name in owners {
+    every thing: Thing {
+      if thing.is_creatable() and has_every_feature(name, thing) { thing == owner }
+    }
+  }
+}
+
 // What the narrator can say at one moment of the myth. `sunk_names` has the name that was on the
 // card of each thing that has sunk.
 pub type Lexicon { pub readonly sea: Sea, names: Map<Thing, Name>, sunk_names: Map<Thing, Name> }
@@ -110,22 +125,39 @@ pub type Lexicon { pub readonly sea: Sea, names: Map<Thing, Name>, sunk_names: M
   }
   // To avoid a name, a thing only ever takes adjectives, and they're true of it.
   claim every thing, name in @names { fits(name, thing, @sea) }
+  // Each thing's last resort is still free, so the names never run out.
+  claim leaves_last_names_free(@names) and leaves_last_names_free(@sunk_names)
+  // Whatever is missing has a made-up name, and nothing else does.
+  claim every thing: Thing { @names.has(thing) == not @sea.has(thing) }
 
 // A name depends on the names that have sunk, so this goes through all of the sea's turns.
 pub fn Lexicon.new(sea: Sea) -> Lexicon {
+  claim never panics
+  claim result.sea == sea
+  claim identical(lexicon_of(sea), some(result))
+
   var lexicon = name_everything(sea.after_turns(0), Map())
-  for turn in 1..=sea.kept.size { lexicon = lexicon.next(sea.after_turns(turn)) }
+  for turn in 0..sea.kept.size {
+    invariant lexicon.sea == sea.after_turns(turn)
+    invariant identical(lexicon_of(sea.after_turns(turn)), some(lexicon))
+
+    lexicon = lexicon.next(sea.after_turns(turn + 1))
+  }
+
   lexicon
 }
 
 // The lexicon of the next turn, whose sea is `later`.
 pub fn Lexicon.next(take self, later: Sea) -> Lexicon {
-  require later.kept.size == @sea.kept.size + 1
+  proved require later.follows(@sea)
+  claim never panics
   claim result.sea == later
   claim every gone, name in @sunk_names { result.sunk_names.get(gone) == name }
   claim every gone in later.sunk {
     @sunk_names.has(gone) or result.sunk_names.get(gone) == @names.get(gone)
   }
+
+  claim every gone, _ in result.sunk_names { @sunk_names.has(gone) or later.sunk.has(gone) }
 
   spec before = self
   var sunk_names = @sunk_names
@@ -144,14 +176,29 @@ pub fn Lexicon.next(take self, later: Sea) -> Lexicon {
 // A thing gets adjectives if an earlier one has come to the same name, or another has sunk under
 // it. So "sky foam" and "falling sky foam" are never confused.
 fn name_everything(sea: Sea, take sunk_names: Map<Thing, Name>) -> Lexicon {
+  proved require leaves_last_names_free(sunk_names)
+  claim never panics
+  claim result.sea == sea and identical(result.sunk_names, sunk_names)
+
   var names = Map<Thing, Name>()
-  for thing in Thing.all {
+  for index, thing in Thing.all {
     invariant every named, name in names { fits(name, named, sea) }
+    invariant every other: Thing {
+      names.has(other) == (Int(other) < index and not sea.has(other))
+    }
+
+    invariant leaves_last_names_free(names) and names.size <= index
 
     if sea.has(thing) { continue }
     name = possible_names(thing, compound(sea, thing))
         .first_where(name => is_free(name, thing, names) and is_free(name, thing, sunk_names))
       else panic("no other thing has all of this one's features")
+    prove every other: Thing {
+      if other.is_creatable() and other != thing { not has_every_feature(name, other) }
+    } by {
+      has_a_feature_of_its_own(other, thing)
+    }
+
     names[thing] = name
   }
 
@@ -165,10 +212,13 @@ fn is_free(name: Name, thing: Thing, owners: Map<Thing, Name>) -> Bool {
 // The best are the shortest, and then those that add something to what the compound says. The last
 // has all of the thing's features, so nothing else can have taken it.
 fn possible_names(thing: Thing, compound: Compound) -> List<Name> {
+  claim never panics
+  claim result.size > 0 and has_every_feature(result[result.size - 1], thing)
   claim every name in result {
     name.compound == compound and name.adjectives.all(feature => thing.has(feature))
   }
 
+  prove 3 <= thing.features.size <= 40 by { cases thing }
   features = thing.features.sorted_by(
     feature => compound.head.has(feature) or compound.modifier.has(feature)
   )
@@ -184,6 +234,19 @@ fn name_with(adjectives: [Feature], compound: Compound) -> Name {
 
 // The narrator's words for a thing, whether or not it exists.
 pub fn Lexicon.say(self, thing: Thing, form: Form = :plain) -> Text {
+  claim never panics
+
+  // It's called by its own words if it exists, and otherwise by those of the two things most like
+  // it.
+  claim before words_for(_, source) {
+    @sea.has(source)
+      and if @sea.has(thing) {
+        source == thing
+      } else {
+        source == likeness(@sea, thing).nearest or source == likeness(@sea, thing).next
+      }
+  }
+
   if @sea.has(thing) {
     return inflect(words_for(@sea, thing), "", form, is_single(thing))
   }
@@ -202,4 +265,14 @@ fn inflect(head: Words, prefix: Str, form: Form, is_one: Bool) -> Text {
     :moved => head.moved
     :sound => head.sound
   }
+}
+
+// The name that a thing had as it rose is given to nothing else, at any turn after it has sunk.
+pub proof fn name_sinks_with_its_thing(sea: Sea, turn: Int, gone: Thing, other: Thing) {
+  require 0 <= turn < sea.kept.size, sea.after_turns(turn).offer().has(gone), gone != sea.kept[turn]
+  require other != gone
+  claim Lexicon(sea.after_turns(turn)).names.get(gone) is some(card)
+    and Lexicon(sea).names.get(other) != card
+
+  keeps_the_card(sea, turn, gone)
 }

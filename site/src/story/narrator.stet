@@ -17,12 +17,19 @@ pub data Coinage { words: Text, thing: Thing, kin: List<Kin> }
 pub type Span = prose(Text) | kept_name(Text) | coinage(Coinage)
 pub type Paragraph = List<Span>
 
-pub type Narrator { lexicon: Lexicon, gods: Gods }
+pub type Narrator { pub readonly lexicon: Lexicon, gods: Gods }
 
-pub fn Narrator.new(sea: Sea, gods: Gods) -> Narrator { Narrator { lexicon: Lexicon(sea), gods } }
+pub fn Narrator.new(sea: Sea, gods: Gods) -> Narrator {
+  claim result.lexicon.sea == sea
+
+  Narrator { lexicon: Lexicon(sea), gods }
+}
 
 // The narrator of the next turn, whose sea is `later`.
 pub fn Narrator.next(self, later: Sea) -> Narrator {
+  proved require later.follows(@lexicon.sea)
+  claim result.lexicon.sea == later
+
   Narrator { lexicon: @lexicon.next(later), gods: @gods }
 }
 
