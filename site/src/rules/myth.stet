@@ -9,6 +9,8 @@ pub type Step = churning(turn: Int) | living(Need) | finished
 pub type Myth { pub readonly seed: u32, pub readonly sea: Sea, pub readonly used: List<Thing> = [] }
   // The people use only what was kept, and so never anything that sank.
   claim every thing in @used { @sea.kept.has(thing) and not @sea.sunk.has(thing) }
+  // The seed is that of the sea, so the choices are all that has to be saved beside it.
+  claim @sea.after_turns(0) == Sea(@seed)
   // No thing serves twice.
   claim has_no_repeats(@used)
   // There are six needs, and none is met until the churning is over.

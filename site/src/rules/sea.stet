@@ -182,3 +182,14 @@ pub proof fn everything_rises(sea: Sea, thing: Thing) {
 
   rest_is_deep(sea)
 }
+
+// Two seas that began alike, and from which the same things were kept, are the same.
+pub proof fn choices_settle_a_sea(a: Sea, b: Sea) {
+  require a.after_turns(0) == b.after_turns(0), a.kept == b.kept
+  claim a == b
+
+  prove every at in 0..a.sunk.size { a.sunk[at] == b.sunk[at] } by {
+    prove is_shared_out(a.order, a.kept, a.sunk, at / 2)
+    prove is_shared_out(b.order, b.kept, b.sunk, at / 2)
+  }
+}

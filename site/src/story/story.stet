@@ -2,7 +2,7 @@
 // thing later never changes what has been said.
 import ../rules/myth { Myth }
 import ../rules/needs { Craft, Need }
-import ../rules/sea { Sea }
+import ../rules/sea { Sea, choices_settle_a_sea }
 import ../rules/things { Thing }
 import ./customs
 import ./gods { Gods, gods_of }
@@ -20,13 +20,33 @@ const ordinals: List<Text> = [
 
 // The story so far. With `is_asking`, it goes on to set out the choice that comes next.
 pub fn story_of(myth: Myth, is_asking: Bool = false) -> Story {
+  // Each part is about what happened at its moment, and its narrator has the sea of that moment.
+  claim before prologue(narrator, _) { narrator.lexicon.sea.kept.is_empty() }
+  claim before rising_verse(narrator, turn, risen) {
+    is_at(narrator, myth, turn) and risen == narrator.lexicon.sea.offer()
+  }
+
+  claim before keeping(earlier, later, _, turn, risen, kept) {
+    is_at(earlier, myth, turn)
+      and is_at(later, myth, turn + 1)
+      and risen == earlier.lexicon.sea.offer()
+      and kept == myth.sea.kept[turn]
+  }
+
+  claim before people_verses(narrator, _, _) {
+    narrator.lexicon.sea == myth.sea and myth.sea.kept.size == 12
+  }
+
   gods = gods_of(myth.seed)
   var sea = Sea(myth.seed), narrator = Narrator(sea, gods)
   var verses: List<Verse> = [prologue(narrator, gods)]
   for turn, kept in myth.sea.kept {
+    invariant sea == myth.sea.after_turns(turn) and narrator.lexicon.sea == sea
+
     risen = sea.offer()
     var verse = rising_verse(narrator, turn, risen)
     if not sea.keep(kept) { panic("a myth keeps only what rose") }
+    proof choices_settle_a_sea(sea, myth.sea.after_turns(turn + 1))
     later = narrator.next(sea)
     verse.paragraphs.push(keeping(narrator, later, Int(myth.seed), turn, risen, kept))
     verses.push(verse)
@@ -40,6 +60,11 @@ pub fn story_of(myth: Myth, is_asking: Bool = false) -> Story {
   }
 
   Story { title: "The Book of the {title_case(narrator.name(:birds))}", verses }
+}
+
+// Whether the narrator has the sea that there was after this many of the myth's turns.
+spec fn is_at(narrator: Narrator, myth: Myth, turn: Int) -> Bool {
+  0 <= turn <= myth.sea.kept.size and narrator.lexicon.sea == myth.sea.after_turns(turn)
 }
 
 fn prologue(narrator: Narrator, gods: Gods) -> Verse {
@@ -88,6 +113,8 @@ fn people_verses(narrator: Narrator, myth: Myth, need_count: Int) -> List<Verse>
 }
 
 fn need_line(myth: Myth, need: Need) -> Text {
+  claim before customs.custom(told, thing) { told == need and myth.used.get(Int(need)) == thing }
+
   used = myth.used_for(need) else return customs.wanting(need)
   "{customs.wanting(need)} {customs.retort(myth.sea, need, used)} {customs.custom(need, used)}"
 }
@@ -107,6 +134,8 @@ fn epilogue(narrator: Narrator, sea: Sea) -> Verse {
 
 // What came of the latest choice, or none if there hasn't been one.
 pub fn latest_news(myth: Myth, narrator: Narrator) -> Paragraph? {
+  claim before customs.custom(need, thing) { myth.used.get(Int(need)) == thing }
+
   if myth.used.last() is some(used) {
     return narrator.tell(customs.custom(Need.all[myth.used.size - 1], used))
   }
