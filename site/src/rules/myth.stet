@@ -1,7 +1,9 @@
 // One whole myth: twelve things kept from a sea, and then six of them put to use.
 import ./needs { Need }
-import ./sea { Sea }
+import ./sea { Sea, choices_settle_a_sea }
 import ./things { Thing, has_no_repeats }
+
+part proofs/myth
 
 pub type Step = churning(turn: Int) | living(Need) | finished
 
@@ -88,18 +90,72 @@ pub fn Myth.used_for(self, need: Need) -> Thing? {
 // Each thing is one character of a code.
 const letters = "abcdefghijklmnopqrstuvwxyz0123456789"
 
+spec fn spelling(choices: [Thing]) -> [u8] { choices.map(thing => letter_of(thing)) }
+
+spec fn letter_of(thing: Thing) -> u8 { letters.bytes.get(Int(thing)) else '?' }
+
+pub spec fn is_code_of(code: [u8], myth: Myth) -> Bool {
+  code == signed_decimal(myth.seed) + "-" + spelling(myth.choices())
+}
+
 // The myth as a short text, such as "7-bq3", for saving and for links.
 pub fn Myth.code(self) -> Text {
-  "{@seed}-" + @choices().map(thing => "{Char(letters[Int(thing)])}").join("")
+  claim is_code_of(result, self)
+
+  var code = "{@seed}-"
+  choices = @choices()
+  for index, thing in choices {
+    invariant code == signed_decimal(@seed) + "-" + spelling(choices[..index])
+
+    code.push(letters[Int(thing)])
+  }
+
+  code
 }
 
 // Makes the code's choices again, so a code that was edited by hand can't break any rule.
 pub fn from_code(code: Str) -> Myth? {
+  // Every myth comes back from its code just as it was.
+  claim every saved: Myth {
+    if is_code_of(code, saved) { result == saved }
+  }
+
+  prove every saved: Myth {
+    if is_code_of(code, saved) {
+      code.cut('-').0.to_int() == Int(saved.seed)
+        and code.cut('-').1 is some(rest)
+        and rest == spelling(saved.choices())
+    }
+  } by {
+    cut_join(signed_decimal(saved.seed), '-', spelling(saved.choices()))
+  }
+
   (seed, some(choices)) = code.cut('-') else return none
   var myth = Myth(try u32.of(try seed.to_int()))
-  for letter in choices.bytes {
+  for index, letter in choices.bytes {
+    invariant myth.choices().size == index
+    invariant every saved: Myth {
+      if is_code_of(code, saved) { leads_to(myth, saved) }
+    }
+
+    prove every saved: Myth {
+      if is_code_of(code, saved) {
+        letters.bytes.find(letter) == Int(saved.choices()[index])
+          and myth.options().has(saved.choices()[index])
+      }
+    } by {
+      next_choice_is_an_option(myth, saved)
+      letter_reads_back(saved.choices()[index])
+    }
+
     thing = try Thing.all.get(try letters.bytes.find(letter))
     if not myth.choose(thing) { return none }
+  }
+
+  prove every saved: Myth {
+    if is_code_of(code, saved) { myth == saved }
+  } by {
+    choices_settle_a_myth(myth, saved)
   }
 
   myth

@@ -1,0 +1,53 @@
+// Shows that making a myth's choices again, from the same seed, comes to the same myth.
+part of myth
+
+spec fn leads_to(early: Myth, late: Myth) -> Bool {
+  early.seed == late.seed and early.choices().is_prefix_of(late.choices())
+}
+
+proof fn letter_reads_back(thing: Thing) {
+  claim if thing.is_creatable() { letters.bytes.find(letter_of(thing)) == Int(thing) } by {
+    cases thing
+  }
+}
+
+proof fn is_an_earlier_myth(early: Myth, late: Myth) {
+  require leads_to(early, late)
+  claim early.sea.kept.size <= late.sea.kept.size
+    and early.sea == late.sea.after_turns(early.sea.kept.size)
+  claim early.used.is_prefix_of(late.used)
+
+  prove early.sea.kept.size <= late.sea.kept.size
+  prove every at in 0..early.sea.kept.size { early.sea.kept[at] == late.sea.kept[at] } by {
+    prove early.choices()[at] == late.choices()[at]
+  }
+
+  prove every at in 0..early.used.size { early.used[at] == late.used[at] } by {
+    prove early.choices()[12 + at] == late.choices()[12 + at]
+  }
+
+  choices_settle_a_sea(early.sea, late.sea.after_turns(early.sea.kept.size))
+}
+
+proof fn next_choice_is_an_option(early: Myth, late: Myth) {
+  require leads_to(early, late), early.choices().size < late.choices().size
+
+  spec next = late.choices()[early.choices().size]
+  claim early.options().has(next) and next.is_creatable()
+
+  is_an_earlier_myth(early, late)
+  if early.sea.kept.size < 12 {
+    prove next == late.sea.kept[early.sea.kept.size]
+    prove early.sea.offer().has(next)
+  } else {
+    prove next == late.used[early.used.size]
+    prove not early.used.has(next)
+  }
+}
+
+proof fn choices_settle_a_myth(early: Myth, late: Myth) {
+  require leads_to(early, late), early.choices().size == late.choices().size
+  claim early == late
+
+  is_an_earlier_myth(early, late)
+}
