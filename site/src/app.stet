@@ -14,6 +14,10 @@ const config = site.Config { base: "./" }
 // Nothing can look up a thing's words in some other sea than its narrator's.
 claim never uses words.words_for except [words.Lexicon.say]
 
+// Only a choice or New sea writes the saved myth, and New sea asks before it loses a choice.
+claim never uses Storage.set except [game.choose, game.start_again_if_untouched, game.start_again]
+claim before game.start_again() { dialog.confirm returned true }
+
 task report_broken_link {
   run while game.has_broken_link
 

@@ -1,6 +1,6 @@
-import test_tabs { css, open_tab, role, wait }
+import test_tabs { BrowserTab, css, open_tab, role, wait }
 import ./art/animals
-import ./playing { go_on, hoard, offered, open_myth, take_turn }
+import ./playing { go_on, hoard, offered, open_myth, saved_code, take_turn }
 import ./rules/things { Thing }
 import ./story/giveaways { named_in }
 
@@ -132,12 +132,61 @@ test "what sinks in one tab is no longer offered in another" {
   expect offered(second) == ["the singing fish churns", "the red fish god", "the rope gods"]
 }
 
+// A tab that's frozen, or just a moment behind, hasn't heard of another's save.
+fn save_unheard(tab: BrowserTab, code: Str) {
+  tab.store(:local, "myth", "\"{code}\"", is_heard: false)
+}
+
+test "a choice is refused if another tab chose a moment earlier, and this one catches up" {
+  tab = open_myth("2-")
+  go_on(tab)
+  save_unheard(tab, "2-b")
+  tab.click("Keep the rope churns")
+  expect saved_code(tab) == "2-b" and hoard(tab) == ["fish"] and tab.is_enabled("Churn the sea")
+  take_turn(tab, 1)
+  expect saved_code(tab) == "2-by" and hoard(tab) == ["fish", "bells"]
+}
+
+test "a choice doesn't bring back a myth that another tab has just let sink" {
+  tab = open_myth("7-ivn39rguoe5a")
+  go_on(tab)
+  save_unheard(tab, "2-")
+  tab.click("wolves")
+  expect saved_code(tab) == "2-" and tab.is_visible("Turn 1 of 12")
+}
+
+test "of two tabs that are asking at once, the first to choose has its way" {
+  tabs = [open_tab("/"), open_tab("/")]
+  for tab in tabs { tab.set_frame_rate(2) }
+
+  // The first choice of all is saved over nothing, and the two tabs have different seas until then.
+  var code = ""
+  for turn in 0..4 {
+    (quick, slow) = (tabs[turn % 2], tabs[1 - turn % 2])
+    for tab in tabs { go_on(tab) }
+    quick.click(css(".offer:first-child"))
+    wait(1500ms)
+    expect saved_code(quick).starts_with(code) and offered(slow).is_empty()
+    expect hoard(quick).size == turn + 1 and hoard(slow) == hoard(quick)
+    code = saved_code(quick)
+  }
+}
+
 test "the myth goes on when it can't be saved" {
   tab = open_myth("2-")
   tab.set_storage_full(true)
   take_turn(tab, 2)
   take_turn(tab, 3)
   expect hoard(tab) == ["fish", "wolves"]
+
+  // Those choices are still not to be lost without asking.
+  tab.click("New sea")
+  tab.click("Cancel")
+  expect hoard(tab) == ["fish", "wolves"]
+
+  tab.set_storage_full(false)
+  take_turn(tab, 1)
+  expect saved_code(tab).starts_with("2-b9") and hoard(tab).size == 3
 }
 
 test "a saved myth that breaks the rules is set aside" {
@@ -151,13 +200,31 @@ test "a new sea asks first, and stops a churning that was under way" {
   tab = open_myth("2-b")
   tab.click("New sea")
   tab.click("Cancel")
-  expect hoard(tab) == ["fish"]
+  expect hoard(tab) == ["fish"] and saved_code(tab) == "2-b"
 
   tab.click("Churn the sea")
   tab.click("New sea")
   tab.click("Let it sink")
   wait(2s)
   expect hoard(tab).is_empty() and offered(tab).is_empty() and tab.is_enabled("Churn the sea")
+  expect saved_code(tab).ends_with("-") and saved_code(tab) != "2-"
+}
+
+test "a new sea doesn't ask while nothing has been chosen" {
+  tab = open_myth("2-")
+  go_on(tab)
+  tab.click("New sea")
+  expect not tab.is_visible("Let it sink") and offered(tab).is_empty()
+  expect saved_code(tab).ends_with("-") and saved_code(tab) != "2-"
+}
+
+test "a new sea asks before it loses a choice that this tab hasn't heard of" {
+  tab = open_myth("2-")
+  save_unheard(tab, "2-b")
+  tab.click("New sea")
+  expect saved_code(tab) == "2-b" and tab.is_visible("Let it sink")
+  tab.click("Cancel")
+  expect saved_code(tab) == "2-b" and hoard(tab) == ["fish"]
 }
 
 test "every kind of screen fits a phone, with its controls in sight" {

@@ -3,6 +3,7 @@ import router
 import storage
 import ./phases { Phase, churning_time, settling_time }
 import ./rules/myth { Myth, from_code }
+import ./rules/saving { save_choice, save_new_sea_if_untouched }
 import ./rules/things { Thing }
 import ./story/gods { gods_of }
 import ./story/narrator { Narrator }
@@ -48,20 +49,18 @@ pub fn finish_churning() {
 }
 
 pub fn choose(thing: Thing) {
-  among = @myth.options()
-  var next = copy @myth
-  if @phase != :asking or not next.choose(thing) { return }
-  @phase = if save(next.code()) { :settling(among) } else { :resting }
+  if @phase != :asking { return }
+  shown = copy @myth
+  is_saved = @saved.change(newest => save_choice(edit newest, shown, thing))
+  @phase = if is_saved { :settling(shown.options()) } else { :resting }
 }
 
-// Returns false if another tab has moved on since this one last heard from it.
-fn save(code: Str) -> Bool {
-  seen = copy @saved.value
-  @saved.change(newest => {
-    if newest != seen { return false }
-    newest = code
-    true
-  })
+// Returns false if something has been chosen in the saved myth, whether or not this tab has heard.
+pub fn start_again_if_untouched() -> Bool {
+  seed = new_seed()
+  is_saved = @saved.change(newest => save_new_sea_if_untouched(edit newest, seed))
+  if is_saved { @phase = :resting }
+  is_saved
 }
 
 pub fn start_again() {

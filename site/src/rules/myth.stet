@@ -94,9 +94,11 @@ spec fn spelling(choices: [Thing]) -> [u8] { choices.map(thing => letter_of(thin
 
 spec fn letter_of(thing: Thing) -> u8 { letters.bytes.get(Int(thing)) else '?' }
 
-pub spec fn is_code_of(code: [u8], myth: Myth) -> Bool {
-  code == signed_decimal(myth.seed) + "-" + spelling(myth.choices())
+pub spec fn code_of(seed: u32, choices: [Thing]) -> [u8] {
+  signed_decimal(seed) + "-" + spelling(choices)
 }
+
+pub spec fn is_code_of(code: [u8], myth: Myth) -> Bool { code == code_of(myth.seed, myth.choices()) }
 
 // The myth as a short text, such as "7-bq3", for saving and for links.
 pub fn Myth.code(self) -> Text {
@@ -105,7 +107,7 @@ pub fn Myth.code(self) -> Text {
   var code = "{@seed}-"
   choices = @choices()
   for index, thing in choices {
-    invariant code == signed_decimal(@seed) + "-" + spelling(choices[..index])
+    invariant code == code_of(@seed, choices[..index])
 
     code.push(letters[Int(thing)])
   }

@@ -24,14 +24,14 @@ pub view Masthead() {
 }
 
 fn start_again() {
+  if game.start_again_if_untouched() { return }
   detail = "This world and its story will sink, and other gods will start from nothing."
-  if game.myth.sea.kept.is_empty()
-      or await dialog.confirm(
-        "Begin a new sea?",
-        detail: detail,
-        accept: "Let it sink",
-        is_destructive: true,
-      ) {
+  if await dialog.confirm(
+    "Begin a new sea?",
+    detail: detail,
+    accept: "Let it sink",
+    is_destructive: true,
+  ) {
     game.start_again()
   }
 }

@@ -1,0 +1,38 @@
+// The two changes that can be made to the saved myth without asking. `saved` is the newest code,
+// which another tab may have written since this one last heard.
+import ./myth { Myth, code_of, from_code, is_code_of }
+import ./things { Thing }
+
+// Saves a choice that was made in the myth that this tab has `shown`. Returns false if the thing
+// isn't an option, or if another tab has moved on.
+pub fn save_choice(edit saved: Text, shown: Myth, thing: Thing) -> Bool {
+  claim saved == if result { code_of(shown.seed, shown.choices() + [thing]) } else { old saved }
+
+  // No myth is saved over but the one in which the choice was made.
+  claim every was: Myth {
+    if is_code_of(old saved, was) { result == (was == shown and shown.options().has(thing)) }
+  }
+
+  // The first choice of all can be saved too.
+  claim if from_code(old saved) is none { result == shown.options().has(thing) }
+
+  if from_code(saved) is some(newest) and newest != shown { return false }
+  var next = copy shown
+  if not next.choose(thing) { return false }
+  saved = next.code()
+  true
+}
+
+// Saves a new sea, unless that would lose a choice.
+pub fn save_new_sea_if_untouched(edit saved: Text, seed: u32) -> Bool {
+  claim saved == if result { code_of(seed, []) } else { old saved }
+  claim every was: Myth {
+    if is_code_of(old saved, was) { result == was.choices().is_empty() }
+  }
+
+  claim if from_code(old saved) is none { result }
+
+  if from_code(saved) is some(newest) and not newest.choices().is_empty() { return false }
+  saved = Myth(seed).code()
+  true
+}
