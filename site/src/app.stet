@@ -5,6 +5,7 @@ import ./game
 import ./rules/words
 import ./views/book { Book }
 import ./views/dock { Dock }
+import ./views/gestures
 import ./views/masthead { Masthead }
 import ./views/passage { RiddleDialog }
 import ./views/stage { Stage }
@@ -17,6 +18,9 @@ claim never uses words.words_for except [words.Lexicon.say]
 // Only a choice or New sea writes the saved myth, and New sea asks before it loses a choice.
 claim never uses Storage.set except [game.choose, game.start_again_if_untouched, game.start_again]
 claim before game.start_again() { dialog.confirm returned true }
+
+// Only a press on a card, a tile or a bubble makes a choice.
+claim never uses game.choose except [dock.pick, dock.Question, gestures.click]
 
 task report_broken_link {
   run while game.has_broken_link

@@ -83,6 +83,37 @@ test "a double click on the way to a choice doesn't make the choice" {
   expect tab.count(css(".tile")) == 12
 }
 
+test "someone who keeps on clicking through the churning doesn't keep the card that comes" {
+  tab = open_myth("2-")
+  go_on(tab)
+
+  // A click's `detail` is how many there have been in a row.
+  for count in ["2", "3", "9"] { tab.fire_event("Keep the sea gods", "click", detail: count) }
+  expect offered(tab).size == 3 and saved_code(tab) == "2-"
+  tab.fire_event("Keep the sea gods", "click", detail: "1")
+  expect saved_code(tab) == "2-b"
+}
+
+test "a tile takes no press in its first moment" {
+  tab = open_myth("7-ivn39rguoe5a")
+  tab.press("enter")
+  wait(350ms)
+  tab.click("wolves")
+  expect saved_code(tab) == "7-ivn39rguoe5a"
+  wait(100ms)
+  tab.click("wolves")
+  expect saved_code(tab) == "7-ivn39rguoe5a9"
+}
+
+test "pressing on while a choice settles doesn't hurry the next one" {
+  tab = open_myth("7-ivn39rguoe5a")
+  go_on(tab)
+  tab.click("wolves")
+  tab.press("enter")
+  wait(2s)
+  expect tab.count(css(".tile")) == 0 and tab.is_enabled("Go on")
+}
+
 test "the keyboard is enough, and pressing Enter once too often sinks nothing" {
   tab = open_myth("2-")
   tab.press("enter")

@@ -64,6 +64,11 @@ pub fn cancel() { @haul = none }
 pub fn leave() { @point = none }
 
 pub fn click(event: PointerEvent) {
-  thing = @pressed.take() else return
-  if event.click_count <= 1 and bubble_at(locate(event)) == thing { game.choose(thing) }
+  kept = kept_by_click(@pressed.take(), bubble_at(locate(event)), event)
+  if kept is some(thing) { game.choose(thing) }
+}
+
+// The bubbles rise under the pointer, where someone who keeps on clicking would keep one.
+fn kept_by_click(began_on: Thing?, ended_on: Thing?, event: PointerEvent) -> Thing? {
+  if event.click_count <= 1 and began_on == ended_on { began_on } else { none }
 }

@@ -1,5 +1,5 @@
 import test_tabs { BrowserTab, css, wait }
-import ../playing { go_on, hoard, offered, on_canvas, open_myth }
+import ../playing { go_on, hoard, offered, on_canvas, open_myth, saved_code }
 
 with test_tabs
 
@@ -60,4 +60,25 @@ test "a press that slides from one bubble to another keeps neither" {
   point_at(tab, 600.0, 650.0)
   tab.pointer_up()
   expect hoard(tab).is_empty()
+}
+
+fn nth_click(count: Int) -> PointerEvent { PointerEvent { click_count: count } }
+
+// A page test's clock stands still during a double click, so no bubble can rise between its halves.
+test kept_by_click {
+  :fish, :fish, nth_click(1)  => :fish
+  :fish, :fish, nth_click(2)  => none
+  :fish, :fish, nth_click(9)  => none
+  :fish, :drums, nth_click(1) => none
+  :fish, none, nth_click(1)   => none
+  none, :fish, nth_click(1)   => none
+}
+
+test "a double click on a bubble keeps it, and doesn't go on to the next turn" {
+  tab = open_myth("2-")
+  go_on(tab)
+  point_at(tab, 600.0, 650.0)
+  tab.double_click(css("canvas"))
+  wait(4s)
+  expect saved_code(tab) == "2-b" and tab.is_enabled("Churn the sea")
 }
