@@ -1,5 +1,6 @@
 import widgets/dialog
 import widgets/tooltips
+import ../game
 import ../story/narrator { Coinage, Span }
 import ./riddle { Riddle }
 
@@ -38,6 +39,13 @@ view MadeUpName(coinage: Coinage) {
 var opened: Coinage? = none
 
 pub view RiddleDialog() {
+  // A link or another tab can change the myth, to one in which the riddle's things don't exist.
+  task close_on_changing_myths {
+    restart on game.myth
+
+    @opened = none
+  }
+
   if @opened is some(coinage) {
     <dialog.Dialog aria-label={coinage.words} on.close={@opened = none}>
       <Riddle coinage={coinage}/>

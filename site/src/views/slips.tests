@@ -78,3 +78,24 @@ test "an explanation names only what had been kept when its words were said" {
 
   expect named.size >= 6
 }
+
+test "an explanation from a friend's myth doesn't stay open over your own" {
+  tab = open_myth("2-")
+  tab.visit("/?myth=3-bw4l78eqghsxwg74lq")
+  tab.click("Churn your own")
+  tab.back()
+  tab.tap(css(".verse:last-child .coined"))
+  wait(500ms)
+  expect named_in(tab.texts(css("dialog .riddle"))[0]) == [Thing.fish]
+  tab.forward()
+  expect_names_exactly(tab, [])
+}
+
+test "an explanation doesn't outlast a myth that another tab has let sink" {
+  tab = open_myth("2-b")
+  tab.tap(css(".news .coined"))
+  wait(500ms)
+  expect named_in(tab.texts(css("dialog .riddle"))[0]) == [Thing.fish]
+  tab.store(:local, "myth", "\"7-\"")
+  expect_names_exactly(tab, [])
+}
