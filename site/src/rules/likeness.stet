@@ -20,6 +20,14 @@ pub fn likeness(sea: Sea, missing: Thing) -> Likeness {
     }
   }
 
+  // If two are equally near, the newer comes first.
+  claim every earlier, thing in sea.existing() {
+    if thing == result.nearest {
+      sea.existing()[earlier + 1..]
+        .all(newer => shared_count(missing, newer) < shared_count(missing, thing))
+    }
+  }
+
   // The first of several equals wins, so with the newest first the vocabulary keeps changing.
   existing = sea.existing().reversed()
   nearest = existing.max_by(thing => shared_count(missing, thing)) else panic("the sea exists")

@@ -94,7 +94,12 @@ pub fn Sea.has(self, thing: Thing) -> Bool {
 }
 
 // Everything that exists, oldest first.
-pub fn Sea.existing(self) -> List<Thing> { first_things + @kept }
+pub fn Sea.existing(self) -> List<Thing> {
+  claim every thing: Thing { result.has(thing) == @has(thing) }
+  claim result.size == 7 + @kept.size and result[7..] == @kept
+
+  first_things + @kept
+}
 
 // The sea as it was after its first `count` turns.
 pub fn Sea.after_turns(self, count: Int) -> Sea {
