@@ -12,7 +12,9 @@ pub fn open_myth(code: Str) -> BrowserTab {
   tab
 }
 
-pub fn saved_code(tab: BrowserTab) -> Text { (tab.stored(:local, "myth") else "").replace("\"", "") }
+pub fn saved_code(tab: BrowserTab) -> Text {
+  (tab.stored(:local, "myth") else "").replace("\"", "")
+}
 
 pub fn go_on(tab: BrowserTab) {
   tab.click(css(".onward button"))

@@ -21,9 +21,9 @@ pub fn likeness(sea: Sea, missing: Thing) -> Likeness {
   }
 
   // If two are equally near, the newer comes first.
-  claim every earlier, thing in sea.existing() {
+  claim every place, thing in sea.existing() {
     if thing == result.nearest {
-      sea.existing()[earlier + 1..]
+      sea.existing()[place + 1..]
         .all(newer => shared_count(missing, newer) < shared_count(missing, thing))
     }
   }

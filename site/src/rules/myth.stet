@@ -92,26 +92,23 @@ const letters = "abcdefghijklmnopqrstuvwxyz0123456789"
 
 spec fn spelling(choices: [Thing]) -> [u8] { choices.map(thing => letter_of(thing)) }
 
+// Only creatable things are ever chosen, and those all have letters.
 spec fn letter_of(thing: Thing) -> u8 { letters.bytes.get(Int(thing)) else '?' }
 
 pub spec fn code_of(seed: u32, choices: [Thing]) -> [u8] {
   signed_decimal(seed) + "-" + spelling(choices)
 }
 
-pub spec fn is_code_of(code: [u8], myth: Myth) -> Bool { code == code_of(myth.seed, myth.choices()) }
+pub spec fn is_code_of(code: [u8], myth: Myth) -> Bool {
+  code == code_of(myth.seed, myth.choices())
+}
 
 // The myth as a short text, such as "7-bq3", for saving and for links.
 pub fn Myth.code(self) -> Text {
   claim is_code_of(result, self)
 
   var code = "{@seed}-"
-  choices = @choices()
-  for index, thing in choices {
-    invariant code == code_of(@seed, choices[..index])
-
-    code.push(letters[Int(thing)])
-  }
-
+  for thing in @choices() { code.push(letters[Int(thing)]) }
   code
 }
 
@@ -140,6 +137,7 @@ pub fn from_code(code: Str) -> Myth? {
       if is_code_of(code, saved) { leads_to(myth, saved) }
     }
 
+    // In a real myth's code, each letter is a choice that can be made at that step.
     prove every saved: Myth {
       if is_code_of(code, saved) {
         letters.bytes.find(letter) == Int(saved.choices()[index])

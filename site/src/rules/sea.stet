@@ -2,6 +2,8 @@
 import random
 import ./things { Thing, creatable_things, first_things, has_no_repeats }
 
+part proofs/sea
+
 pub const turn_count = 12
 pub const offer_size = 3
 
@@ -26,6 +28,8 @@ pub type Sea {
     @kept.size >= old @kept.size and @after_turns(old @kept.size) == old self
   }
 
+// Whether one of this turn's three things was kept, and the other two sank in the order that they
+// rose.
 spec fn is_shared_out(order: [Thing], kept: [Thing], sunk: [Thing], turn: Int) -> Bool {
   require 0 <= turn < kept.size, 3 * turn + 3 <= order.size, 2 * turn + 2 <= sunk.size
 
@@ -56,7 +60,6 @@ fn rising_order(seed: Int) -> List<Thing> {
 
   var rng = random.new(seed)
   var order = left_to_chance
-  prove order.size == 34 and has_no_repeats(order)
   prove every thing: Thing {
     order.has(thing) == (thing.is_creatable() and thing is not (:fish | :birds))
   } by {
@@ -64,6 +67,8 @@ fn rising_order(seed: Int) -> List<Thing> {
   }
 
   rng.shuffle(edit order)
+
+  // Shuffling neither adds, loses nor repeats a thing.
   proof permutation_distinct(order, left_to_chance, thing => thing)
   proof permutation_has_same_items(order, left_to_chance)
   prove order.size == 34 and has_no_repeats(order)
@@ -149,31 +154,6 @@ pub fn Sea.keep(edit self, chosen: Thing) -> Bool {
   true
 }
 
-proof fn rest_is_deep(sea: Sea) {
-  claim sea.order.filter(thing => not sea.sunk.has(thing) and not sea.kept.has(thing))
-    == sea.order[3 * sea.kept.size..]
-
-  count = 3 * sea.kept.size
-  (risen, deep) = (sea.order[..count], sea.order[count..])
-  prove every at in 0..count { sea.sunk.has(sea.order[at]) or sea.kept.has(sea.order[at]) } by {
-    prove is_shared_out(sea.order, sea.kept, sea.sunk, at / 3)
-  }
-
-  prove every turn in 0..sea.kept.size { risen.has(sea.kept[turn]) } by {
-    prove is_shared_out(sea.order, sea.kept, sea.sunk, turn)
-  }
-
-  prove every at in 0..sea.sunk.size { risen.has(sea.sunk[at]) } by {
-    prove is_shared_out(sea.order, sea.kept, sea.sunk, at / 2)
-  }
-
-  prove every thing in deep { not risen.has(thing) }
-  filter_none(risen, thing => not sea.sunk.has(thing) and not sea.kept.has(thing))
-  filter_all(deep, thing => not sea.sunk.has(thing) and not sea.kept.has(thing))
-  filter_join(risen, deep, thing => not sea.sunk.has(thing) and not sea.kept.has(thing))
-  prove sea.order == risen + deep
-}
-
 // Whatever is chosen, nothing that has risen is ever offered at a later turn.
 pub proof fn nothing_rises_twice(sea: Sea, earlier: Int) {
   require 0 <= earlier < sea.kept.size
@@ -192,9 +172,4 @@ pub proof fn everything_rises(sea: Sea, thing: Thing) {
 pub proof fn choices_settle_a_sea(a: Sea, b: Sea) {
   require a.after_turns(0) == b.after_turns(0), a.kept == b.kept
   claim a == b
-
-  prove every at in 0..a.sunk.size { a.sunk[at] == b.sunk[at] } by {
-    prove is_shared_out(a.order, a.kept, a.sunk, at / 2)
-    prove is_shared_out(b.order, b.kept, b.sunk, at / 2)
-  }
 }

@@ -162,6 +162,7 @@ pub fn Lexicon.next(take self, later: Sea) -> Lexicon {
   spec before = self
   var sunk_names = @sunk_names
   for index, thing in later.sunk {
+    // Whatever has sunk so far has a record, which is its old one or else the name on its card.
     invariant every gone in later.sunk[..index] { sunk_names.has(gone) }
     invariant every gone, name in sunk_names {
       before.sunk_names.has(gone) or before.names.get(gone) == name
@@ -182,6 +183,7 @@ fn name_everything(sea: Sea, take sunk_names: Map<Thing, Name>) -> Lexicon {
 
   var names = Map<Thing, Name>()
   for index, thing in Thing.all {
+    // Each missing thing so far has a name that fits it.
     invariant every named, name in names { fits(name, named, sea) }
     invariant every other: Thing {
       names.has(other) == (Int(other) < index and not sea.has(other))
@@ -222,6 +224,9 @@ fn possible_names(thing: Thing, compound: Compound) -> List<Name> {
   features = thing.features.sorted_by(
     feature => compound.head.has(feature) or compound.modifier.has(feature)
   )
+
+  // Sorting brings in no feature that isn't the thing's own.
+  prove features.all(feature => thing.has(feature))
   [name_with([], compound)]
     + features.map(feature => name_with([feature], compound))
     + features[1..].map(feature => name_with([features[0], feature], compound))
@@ -229,6 +234,9 @@ fn possible_names(thing: Thing, compound: Compound) -> List<Name> {
 }
 
 fn name_with(adjectives: [Feature], compound: Compound) -> Name {
+  claim result.compound == compound
+  claim every feature: Feature { result.adjectives.has(feature) == adjectives.has(feature) }
+
   Name { adjectives: adjectives.sorted_by(feature => Int(feature)), compound }
 }
 
@@ -236,8 +244,7 @@ fn name_with(adjectives: [Feature], compound: Compound) -> Name {
 pub fn Lexicon.say(self, thing: Thing, form: Form = :plain) -> Text {
   claim never panics
 
-  // It's called by its own words if it exists, and otherwise by those of the two things most like
-  // it.
+  // A thing that exists has its own words, and a missing one borrows from the two most like it.
   claim before words_for(_, source) {
     @sea.has(source)
       and if @sea.has(thing) {

@@ -6,9 +6,7 @@ spec fn leads_to(early: Myth, late: Myth) -> Bool {
 }
 
 proof fn letter_reads_back(thing: Thing) {
-  claim if thing.is_creatable() { letters.bytes.find(letter_of(thing)) == Int(thing) } by {
-    cases thing
-  }
+  claim if thing.is_creatable() { letters.bytes.find(letter_of(thing)) == Int(thing) }
 }
 
 proof fn is_an_earlier_myth(early: Myth, late: Myth) {
@@ -16,15 +14,6 @@ proof fn is_an_earlier_myth(early: Myth, late: Myth) {
   claim early.sea.kept.size <= late.sea.kept.size
     and early.sea == late.sea.after_turns(early.sea.kept.size)
   claim early.used.is_prefix_of(late.used)
-
-  prove early.sea.kept.size <= late.sea.kept.size
-  prove every at in 0..early.sea.kept.size { early.sea.kept[at] == late.sea.kept[at] } by {
-    prove early.choices()[at] == late.choices()[at]
-  }
-
-  prove every at in 0..early.used.size { early.used[at] == late.used[at] } by {
-    prove early.choices()[12 + at] == late.choices()[12 + at]
-  }
 
   choices_settle_a_sea(early.sea, late.sea.after_turns(early.sea.kept.size))
 }
@@ -36,13 +25,6 @@ proof fn next_choice_is_an_option(early: Myth, late: Myth) {
   claim early.options().has(next) and next.is_creatable()
 
   is_an_earlier_myth(early, late)
-  if early.sea.kept.size < 12 {
-    prove next == late.sea.kept[early.sea.kept.size]
-    prove early.sea.offer().has(next)
-  } else {
-    prove next == late.used[early.used.size]
-    prove not early.used.has(next)
-  }
 }
 
 proof fn choices_settle_a_myth(early: Myth, late: Myth) {

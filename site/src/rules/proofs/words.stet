@@ -37,7 +37,6 @@ proof fn keeps_the_card(sea: Sea, turn: Int, gone: Thing) {
     prove earlier.after_turns(turn) == sea.after_turns(turn)
   } else {
     prove earlier.offer().has(gone)
-    prove not earlier.sunk.has(gone) and sea.sunk.has(gone)
     prove if lexicon_of(earlier) is some(then) { not then.sunk_names.has(gone) }
   }
 }
