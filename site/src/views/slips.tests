@@ -1,5 +1,5 @@
 // Reads all that the page has to say, in search of the name of a thing that hasn't been kept.
-import test_tabs { BrowserTab, css, wait }
+import test_tabs { BrowserTab, css, role, wait }
 import ../playing { go_on, offered, open_myth, saved_code }
 import ../rules/myth { myth_after }
 import ../rules/things { Thing }
@@ -54,9 +54,10 @@ fn explanation_of(tab: BrowserTab, name: Str) -> Text {
   tab.click(name)
   wait(600ms)
   expect tab.texts(css("dialog .riddle")) == [pointed_at]
+  said = "{tab.name_of(role(:dialog))} {tab.texts(role(:dialog))[0].replace("Close", " ")}"
   tab.click("Close")
   wait(600ms)
-  pointed_at
+  said
 }
 
 test "an explanation names only what had been kept when its words were said" {
