@@ -19,40 +19,66 @@ It's written in Stet, whose pages are experimental, and it has been tried only i
 
 ## The rules
 
+The proofs are about the rules and the story. What the page shows of them is only tested.
+
 **The narrator never names a creatable thing before it has been kept.**
-- Proved: the narrator's words for a thing are looked up only if it exists in the sea that the
-  narrator was given.
-- Only tested: that each verse is given the sea of its own moment, that no fixed line lets a name
-  slip, and that the page shows no such name. The tests use a word list of their own.
+- Proved: the narrator's words for a thing are looked up only if it exists in the narrator's sea,
+  and that's the sea that the narrator was given.
+- Proved: each verse is given the sea of its own moment. A sea that's wound back to an earlier turn
+  is exactly the sea that there was then.
+- Only tested: that a turn's verse changes to the later sea just where the new word arrives, that no
+  fixed line and no other thing's words let a name slip, and that the page shows no such name in the
+  Story, the Words, the cards or an explanation. The tests use a word list of their own.
 
 **A missing thing is described through the existing things that share the most features with it.**
-- Proved: its name is built from two different existing things. No existing thing shares more
-  features with it than the nearer of them, and no third thing shares more than the other.
-- Proved: any adjective in its name is one of its own features, and no two missing things are given
-  the same two things and adjectives at one moment.
-- Only tested: counting the shared features (for every pair), turning a name into words, that no two
-  things come out in the same words at one moment, and that there's always a name left to give.
+- Proved: every missing thing has a name, which is built from the words of two different existing
+  things. No existing thing shares more features with it than the nearer of them, and no third thing
+  shares more than the other. Each feature that two things share in the table counts once.
+- Proved: any adjective in its name is one of its own features, no two missing things are given the
+  same two things and adjectives at one moment, and there's always a name left to give.
+- Only tested: putting those words together, that no two things come out in the same words at one
+  moment, the features that an explanation lists, and how a tie for second place is settled.
 
 **Anything allowed to sink is never offered again.**
-- Proved: keeping a thing sinks the rest of its offer and nothing else, no choice brings back what
-  has sunk, and no offer or list of options includes it.
-- Only tested: that twelve turns offer all 36 things once each, and that a reload, a second tab or
-  an edited link doesn't undo a choice.
+- Proved: three different things rise at each of twelve turns, and then nothing does. Keeping one
+  sinks the other two and nothing else. All 36 things rise, and none rises twice.
+- Proved: no choice takes back an earlier one, and no offer or list of options includes what has
+  sunk. That's true of a myth that's read from an edited link too.
+- Only tested: that the cards and bubbles show the offer, and that a link to an unfinished myth is
+  refused.
+
+**A choice is forever, and is made only on purpose.**
+- Proved: every myth comes back from its code just as it was.
+- Proved: only a choice or **New sea** writes to the browser's storage, and only the cards, the tiles
+  and the bubbles make a choice.
+- Proved: the rule that saves a choice adds just that choice to the myth that the tab was showing,
+  and refuses if a different myth has been saved since. The rule that saves a new sea unasked refuses
+  if the saved myth has any choice in it. Any other new sea is saved only after a question has been
+  answered yes.
+- Only tested: that the page gives those two rules the newest saved code and saves their answer,
+  that a reload or a second tab shows what was saved, and that the later clicks of a double click
+  choose nothing. For a bubble, that last test is of the function that decides, and not in a browser.
+- Not guaranteed: if the browser won't save, the myth goes on, but a reload returns to the last choice
+  that was saved. A browser that's killed can lose its last saves. And since browsers have no lock on
+  this storage, one of two choices that two tabs save within a few milliseconds can be lost.
 
 **When a thing sinks, the name on its card sinks with it.** For the rest of that myth, no other thing
 is offered or spoken of under that name. One that would have been is named from the same two things,
 and gets an adjective. Single and plural are one name, but a different adjective, or one more or
 less, makes another. The thing that sank may still go by its old name, or get a new one. What was
 said before it sank stays as it was said.
-- Proved: a turn records the name that each newly sunk thing had, and keeps all the earlier records.
-  No thing is given a name that's recorded for another.
-- Only tested: that the narrator is taken through every turn, that the recorded name is the one on
-  the card, that it doesn't come back in the words themselves, and that no verse changes once told.
+- Proved: the two things and adjectives that a thing was named by as it rose are given to no other
+  thing, at any turn after it has sunk.
+- Only tested: that the card shows that name, that it doesn't come back in the words themselves, and
+  that no verse changes once told.
 
 **The people use only what you kept.**
-- Proved: whatever they've used for a need was kept, and never sank.
-- Only tested: that no thing serves twice, that the story tells of the right one, and that no custom
-  brings in another creatable thing.
+- Proved: once the churning is over, they may meet each of the six needs with anything that was kept
+  and hasn't served yet, and with nothing else. There's always something to choose.
+- Proved: the custom that the story tells for a need is asked for with the thing that met it.
+- Only tested: the words of the customs, and that none brings in another creatable thing.
+
+That a line of the script has no broken slot is checked each time it's told. The tests tell them all.
 
 Nothing about the picture is proved. Tests read back a few of its pixels.
 
@@ -67,12 +93,15 @@ Nothing about the picture is proved. Tests read back a few of its pixels.
   wins. If two missing things come to the same name, one of them gets an adjective, or
   several if need be.
 - The fish rise in the first two turns and the birds in the last. The rest is chance.
-- **New sea** starts another myth, in which everything can rise again and every name is free.
+- **New sea** starts another myth, in which everything can rise again and every name is free. It asks
+  first, unless nothing has been chosen yet in any tab.
+- An open explanation closes if the myth changes under it, as it may by a link or in another tab.
 
 ## The code
 
-In site/src, `rules/` has the rules and their claims, `story/` the narrator and the script, `art/`
-the sketches, `picture/` the canvas and `views/` the markup. `game.stet` holds the state.
+In site/src, `rules/` has the rules and their claims, `rules/proofs/` their lemmas, `story/` the
+narrator and the script, `art/` the sketches, `picture/` the canvas and `views/` the markup.
+`game.stet` holds the state, and `app.stet` has the claims about the whole page.
 
 The page uses Stet's look, icons, dialog, tabs, toasts and tooltips. It leaves out widgets/shortcuts,
 since Tab and Enter reach every choice.
