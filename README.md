@@ -75,7 +75,7 @@ said before it sank stays as it was said.
 **The people use only what you kept.**
 - Proved: once the churning is over, they may meet each of the six needs with anything that was kept
   and hasn't served yet, and with nothing else. There's always something to choose.
-- Proved: the custom that the story tells for a need is asked for with the thing that met it.
+- Proved: the story looks up each need's custom by the thing that met that need.
 - Only tested: the words of the customs, and that none brings in another creatable thing.
 
 That a line of the script has no broken slot is checked each time it's told. The tests tell them all.
