@@ -14,7 +14,7 @@ It's written in Stet, whose pages are experimental, and it has been tried only i
 
     stet run --watch                  # serves it at http://127.0.0.1:8080 (needs Node 22.15 or later)
     stet prove --thorough
-    stet test --thorough --scripts    # the page tests need Chromium
+    stet test --thorough --scripts    # needs Chromium, and Python for the script in test/
     stet release                      # writes the site to site/dist
 
 ## The rules
@@ -56,11 +56,12 @@ The proofs are about the rules and the story. What the page shows of them is onl
   if the saved myth has any choice in it. Any other new sea is saved only after a question has been
   answered yes.
 - Only tested: that the page gives those two rules the newest saved code and saves their answer,
-  that a reload or a second tab shows what was saved, and that the later clicks of a double click
-  choose nothing. For a bubble, that last test is of the function that decides, and not in a browser.
+  that a reload, a second tab or a browser that was killed shows what was saved, and that the later
+  clicks of a double click choose nothing. For a bubble, that last test is of the function that
+  decides, and not in a browser.
 - Not guaranteed: if the browser won't save, the myth goes on, but a reload returns to the last choice
-  that was saved. A browser that's killed can lose its last saves. And since browsers have no lock on
-  this storage, one of two choices that two tabs save within a few milliseconds can be lost.
+  that was saved. And since browsers have no lock on this storage, one of two choices that two tabs
+  save within a few milliseconds can be lost.
 
 **When a thing sinks, the name on its card sinks with it.** For the rest of that myth, no other thing
 is offered or spoken of under that name. One that would have been is named from the same two things,

@@ -1,4 +1,4 @@
-import test_tabs { BrowserTab, css, open_tab, role, wait }
+import test_tabs { BrowserTab, css, open_blank_tab, open_tab, role, wait }
 import ./art/animals
 import ./playing { go_on, hoard, offered, open_myth, saved_code, take_turn }
 import ./rules/things { Thing }
@@ -165,7 +165,7 @@ test "what sinks in one tab is no longer offered in another" {
 
 // A tab that's frozen, or just a moment behind, hasn't heard of another's save.
 fn save_unheard(tab: BrowserTab, code: Str) {
-  tab.store(:local, "myth", "\"{code}\"", is_heard: false)
+  tab.store(:unsent, "myth", "\"{code}\"", is_heard: false)
 }
 
 test "a choice is refused if another tab chose a moment earlier, and this one catches up" {
@@ -218,6 +218,31 @@ test "the myth goes on when it can't be saved" {
   tab.set_storage_full(false)
   take_turn(tab, 1)
   expect saved_code(tab).starts_with("2-b9") and hoard(tab).size == 3
+}
+
+fn open_older_myth(code: Str) -> BrowserTab {
+  tab = open_blank_tab()
+  tab.store(:local, "myth", "\"{code}\"")
+  tab.visit("/")
+  tab.set_frame_rate(2)
+  tab
+}
+
+test "a myth that an older version of the page saved goes on from where it was" {
+  tab = open_older_myth("2-b")
+  expect hoard(tab) == ["fish"]
+  take_turn(tab, 1)
+  tab.reload()
+  expect saved_code(tab) == "2-by" and hoard(tab) == ["fish", "bells"]
+}
+
+test "a myth that an older version saved sinks only after a yes, and then stays sunk" {
+  tab = open_older_myth("2-b")
+  tab.click("New sea")
+  expect hoard(tab) == ["fish"]
+  tab.click("Let it sink")
+  tab.reload()
+  expect tab.is_visible("Turn 1 of 12") and hoard(tab).is_empty()
 }
 
 test "a saved myth that breaks the rules is set aside" {

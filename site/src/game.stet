@@ -11,10 +11,13 @@ import ./story/story { story_of }
 
 pub var phase = Phase.resting
 
-// The myth's code is saved at every choice, so neither a reload nor a second tab can bring back
-// what has sunk. `first_seed` stands in until then.
-live saved = storage.slot("myth", "", on.outside_change: @phase = :resting)
+// Until the first save, the myth is the one that an older version of the page left, or a new one.
+live older = storage.slot("myth", "", area: :local)
 var first_seed = new_seed()
+
+// The myth's code is saved at every choice, so neither a reload nor a second tab can bring back
+// what has sunk. It's in `:unsent`, since a browser that's killed loses a minute of any other area.
+live saved = storage.slot("myth", @older.value, area: :unsent, on.outside_change: @phase = :resting)
 
 // A link shows someone's finished myth, and leaves the saved one alone.
 live visited = finished_myth(router.query("myth") else "")

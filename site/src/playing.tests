@@ -1,19 +1,19 @@
 // Helpers for the page tests.
-import test_tabs { BrowserTab, css, open_blank_tab, wait }
+import test_tabs { BrowserTab, css, open_tab, wait }
 
 // Opens the page with a myth already saved.
 //
 // Sea 2 offers pearls, fish and drums, and then bells, fire and wolves.
 pub fn open_myth(code: Str) -> BrowserTab {
-  tab = open_blank_tab()
-  tab.store(:local, "myth", "\"{code}\"")
-  tab.visit("/")
+  tab = open_tab("/")
+  tab.store(:unsent, "myth", "\"{code}\"")
+  tab.reload()
   tab.set_frame_rate(2)
   tab
 }
 
 pub fn saved_code(tab: BrowserTab) -> Text {
-  (tab.stored(:local, "myth") else "").replace("\"", "")
+  (tab.stored(:unsent, "myth") else "").replace("\"", "")
 }
 
 pub fn go_on(tab: BrowserTab) {

@@ -97,6 +97,6 @@ test "an explanation doesn't outlast a myth that another tab has let sink" {
   tab.tap(css(".news .coined"))
   wait(500ms)
   expect named_in(tab.texts(css("dialog .riddle"))[0]) == [Thing.fish]
-  tab.store(:local, "myth", "\"7-\"")
+  tab.store(:unsent, "myth", "\"7-\"")
   expect_names_exactly(tab, [])
 }
