@@ -283,6 +283,14 @@ test "a new sea asks before it loses a choice that this tab hasn't heard of" {
   expect saved_code(tab) == "2-b" and hoard(tab) == ["fish"]
 }
 
+test "a yes to a new sea doesn't sink a myth that another tab has made since the question" {
+  tab = open_myth("2-b")
+  tab.click("New sea")
+  save_unheard(tab, "3-bw4l78eqghsxwg74lq")
+  tab.click("Let it sink")
+  expect saved_code(tab) == "3-bw4l78eqghsxwg74lq" and hoard(tab).size == 12
+}
+
 test "every kind of screen fits a phone, with its controls in sight" {
   for code in ["2-", "6-kjmrwlftz8g2", "3-bw4l78eqghsxwg74lq"] {
     tab = open_myth(code)
