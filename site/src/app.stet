@@ -15,9 +15,11 @@ const config = site.Config { base: "./" }
 // Nothing can look up a thing's words in some other sea than its narrator's.
 claim never uses words.words_for except [words.Lexicon.say]
 
-// Only a choice or New sea writes the saved myth, and New sea asks before it loses a choice.
-claim never uses Storage.set except [game.choose, game.start_again_if_untouched, game.start_again]
-claim before game.start_again() { dialog.confirm returned true }
+// Only a choice or New sea writes the saved myth, each by a rule that looks at what's there.
+claim never uses Storage.set except [game.choose, game.begin_new_sea]
+
+// No myth is given up without a yes.
+claim before game.begin_new_sea(given_up) { given_up is none or dialog.confirm returned true }
 
 // Only a press on a card, a tile or a bubble makes a choice.
 claim never uses game.choose except [dock.pick, dock.Question, gestures.click]

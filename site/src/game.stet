@@ -3,7 +3,7 @@ import router
 import storage
 import ./phases { Phase, churning_time, settling_time }
 import ./rules/myth { Myth, from_code }
-import ./rules/saving { save_choice, save_new_sea_if_untouched }
+import ./rules/saving { save_choice, save_new_sea }
 import ./rules/things { Thing }
 import ./story/gods { gods_of }
 import ./story/narrator { Narrator }
@@ -58,10 +58,11 @@ pub fn choose(thing: Thing) {
   @phase = if is_saved { :settling(shown.options()) } else { :resting }
 }
 
-// Returns false if something has been chosen in the saved myth, whether or not this tab has heard.
-pub fn start_again_if_untouched() -> Bool {
+// Returns false if something has been chosen in the saved myth, whether or not this tab has heard,
+// unless that very myth has been `given_up`.
+pub fn begin_new_sea(given_up: Myth?) -> Bool {
   seed = new_seed()
-  is_saved = @saved.change(newest => save_new_sea_if_untouched(edit newest, seed))
+  is_saved = @saved.change(newest => save_new_sea(edit newest, seed, given_up))
   if is_saved { @phase = :resting }
   is_saved
 }

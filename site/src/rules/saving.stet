@@ -1,5 +1,5 @@
-// The two changes that can be made to the saved myth without asking. `saved` is the newest code,
-// which another tab may have written since this one last heard.
+// The two changes that can be made to the saved myth. `saved` is the newest code, which another tab
+// may have written since this one last heard.
 import ./myth { Myth, code_of, from_code, is_code_of }
 import ./things { Thing }
 
@@ -23,16 +23,20 @@ pub fn save_choice(edit saved: Text, shown: Myth, thing: Thing) -> Bool {
   true
 }
 
-// Saves a new sea, unless that would lose a choice.
-pub fn save_new_sea_if_untouched(edit saved: Text, seed: u32) -> Bool {
+// Saves a new sea, unless that would lose a choice that nobody has agreed to lose. `given_up` is
+// the myth that someone was asked about, and let sink.
+pub fn save_new_sea(edit saved: Text, seed: u32, given_up: Myth?) -> Bool {
   claim saved == if result { code_of(seed, []) } else { old saved }
   claim every was: Myth {
-    if is_code_of(old saved, was) { result == was.choices().is_empty() }
+    if is_code_of(old saved, was) { result == (was.choices().is_empty() or given_up == was) }
   }
 
   claim if from_code(old saved) is none { result }
 
-  if from_code(saved) is some(newest) and not newest.choices().is_empty() { return false }
+  if from_code(saved) is some(newest) and not newest.choices().is_empty() and given_up != newest {
+    return false
+  }
+
   saved = Myth(seed).code()
   true
 }

@@ -24,7 +24,7 @@ pub view Masthead() {
 }
 
 fn start_again() {
-  if game.start_again_if_untouched() { return }
+  if game.begin_new_sea(none) { return }
   detail = "This world and its story will sink, and other gods will start from nothing."
   if await dialog.confirm(
     "Begin a new sea?",
