@@ -52,13 +52,13 @@ The proofs are about the rules and the story. What the page shows of them is onl
 - Proved: only a choice or **New sea** writes to the browser's storage, and only the cards, the tiles
   and the bubbles make a choice.
 - Proved: the rule that saves a choice adds just that choice to the myth that the tab was showing,
-  and refuses if a different myth has been saved since. The rule that saves a new sea unasked refuses
-  if the saved myth has any choice in it. Any other new sea is saved only after a question has been
-  answered yes.
+  and refuses if a different myth has been saved since. The rule that saves a new sea refuses
+  if the saved myth has any choice in it, unless that very myth has been given up. None is given up
+  until a question has been answered yes.
 - Only tested: that the page gives those two rules the newest saved code and saves their answer,
-  that a reload, a second tab or a browser that was killed shows what was saved, and that the later
-  clicks of a double click choose nothing. For a bubble, that last test is of the function that
-  decides, and not in a browser.
+  that the myth given up is the one that was showing when the question came, that a reload, a second
+  tab or a browser that was killed shows what was saved, and that the later clicks of a double click
+  choose nothing. For a bubble, that last test is of the function that decides, and not in a browser.
 - Not guaranteed: if the browser won't save, the myth goes on, but a reload returns to the last choice
   that was saved. And since browsers have no lock on this storage, one of two choices that two tabs
   save within a few milliseconds can be lost.

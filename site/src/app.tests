@@ -283,12 +283,41 @@ test "a new sea asks before it loses a choice that this tab hasn't heard of" {
   expect saved_code(tab) == "2-b" and hoard(tab) == ["fish"]
 }
 
-test "a yes to a new sea doesn't sink a myth that another tab has made since the question" {
-  tab = open_myth("2-b")
+test "a yes to a new sea doesn't sink what another tab has made since the question" {
+  set_time_limit(2m)
+  for (code, kept_count) in [("3-bw4l78eqghsxwg74lq", 12), ("2-by", 2)] {
+    for is_heard in [false, true] {
+      tab = open_myth("2-b")
+      tab.click("New sea")
+      tab.store(:unsent, "myth", "\"{code}\"", is_heard: is_heard)
+      tab.click("Let it sink")
+      expect saved_code(tab) == code and hoard(tab).size == kept_count
+      expect tab.is_visible("Another tab has changed this world, so it hasn't sunk.")
+
+      tab.click("New sea")
+      tab.click("Let it sink")
+      expect hoard(tab).is_empty()
+      tab.close()
+    }
+  }
+}
+
+test "a yes sinks the myth that a tab catches up with as it asks" {
+  tab = open_myth("2-")
+  save_unheard(tab, "2-b")
   tab.click("New sea")
-  save_unheard(tab, "3-bw4l78eqghsxwg74lq")
+  expect hoard(tab) == ["fish"]
   tab.click("Let it sink")
-  expect saved_code(tab) == "3-bw4l78eqghsxwg74lq" and hoard(tab).size == 12
+  expect hoard(tab).is_empty() and saved_code(tab).ends_with("-")
+}
+
+test "a yes sinks a myth whose last choice couldn't be saved" {
+  tab = open_myth("2-b")
+  tab.set_storage_full(true)
+  take_turn(tab, 1)
+  tab.click("New sea")
+  tab.click("Let it sink")
+  expect hoard(tab).is_empty()
 }
 
 test "every kind of screen fits a phone, with its controls in sight" {

@@ -67,11 +67,6 @@ pub fn begin_new_sea(given_up: Myth?) -> Bool {
   is_saved
 }
 
-pub fn start_again() {
-  @saved.set(Myth(new_seed()).code())
-  @phase = :resting
-}
-
 fn new_seed() -> u32 { u32(Random.below(1_000_000)) }
 
 // Two of the phases end by themselves.

@@ -1,4 +1,5 @@
 import widgets/dialog
+import widgets/toasts
 import ../game
 import ../rules/sea { turn_count }
 import ./figure { Figure }
@@ -25,13 +26,17 @@ pub view Masthead() {
 
 fn start_again() {
   if game.begin_new_sea(none) { return }
-  detail = "This world and its story will sink, and other gods will start from nothing."
-  if await dialog.confirm(
+
+  // Another tab may go on while the question is open, and a yes is only about this myth.
+  asked_about = copy game.myth
+  is_given_up = await dialog.confirm(
     "Begin a new sea?",
-    detail: detail,
+    detail: "This world and its story will sink, and other gods will start from nothing.",
     accept: "Let it sink",
     is_destructive: true,
-  ) {
-    game.start_again()
+  )
+
+  if is_given_up and not game.begin_new_sea(asked_about) {
+    toasts.show("Another tab has changed this world, so it hasn't sunk.", kind: :warning)
   }
 }
