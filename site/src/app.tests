@@ -94,6 +94,14 @@ test "someone who keeps on clicking through the churning doesn't keep the card t
   expect saved_code(tab) == "2-b"
 }
 
+test "the second half of a slow double click doesn't choose for the people" {
+  tab = open_myth("7-ivn39rguoe5a")
+  tab.click("Let the gods rest")
+  wait(450ms)
+  tab.fire_event("wolves", "click", detail: "2")
+  expect saved_code(tab) == "7-ivn39rguoe5a"
+}
+
 test "a tile takes no press in its first moment" {
   tab = open_myth("7-ivn39rguoe5a")
   tab.press("enter")

@@ -52,6 +52,14 @@ test "a click keeps the thing in that bubble, and a click between bubbles keeps 
   expect hoard(tab) == ["drums"]
 }
 
+test "a second click on the rope doesn't keep a thing that's still under the sea" {
+  tab = open_myth("2-")
+  click_at(tab, 805.0, 690.0)
+  wait(1450ms)
+  click_at(tab, 805.0, 690.0)
+  expect offered(tab).size == 3 and saved_code(tab) == "2-"
+}
+
 test "a press that slides from one bubble to another keeps neither" {
   tab = open_myth("2-")
   go_on(tab)
