@@ -1,0 +1,70 @@
+// The options appear under the pointer, so every way of choosing has to ignore a stray press.
+import test_tabs { BrowserTab, css, wait }
+import ../playing { on_canvas, open_myth, saved_code }
+
+with test_tabs
+
+// Each control's myth, and how long it takes to appear and then to come to rest.
+table Control | code: Str        | appears_after: Duration | rests_after: Duration {
+  card        | "2-"             | 1400ms                  | 750ms
+  bubble      | "2-"             | 1400ms                  | 750ms
+  tile        | "7-ivn39rguoe5a" | 0ms                     | 400ms
+}
+
+fn open_as_it_appears(control: Control) -> BrowserTab {
+  tab = open_myth(control.code)
+  tab.press("enter")
+  wait(control.appears_after + 10ms)
+  expect tab.count(css(".choice")) == 1
+  tab
+}
+
+fn point_at(tab: BrowserTab, control: Control) {
+  if control != :bubble { return tab.hover(css(".choice button:last-child")) }
+  (x, y) = on_canvas(tab, 805.0, 650.0)
+  tab.point_at(css("canvas"), x, y)
+}
+
+fn click(tab: BrowserTab) {
+  tab.pointer_down()
+  tab.pointer_up()
+}
+
+test "no control takes a click until it has come to rest, and then it does" {
+  control = each(Control.card, Control.bubble, Control.tile)
+  tab = open_as_it_appears(control)
+  point_at(tab, control)
+  for _ in 0..3 {
+    click(tab)
+    wait((control.rests_after - 50ms) / 3)
+  }
+
+  click(tab)
+  expect saved_code(tab) == control.code
+  wait(100ms)
+  click(tab)
+  expect saved_code(tab).size == control.code.size + 1
+}
+
+// A page test can't give a count to a click on the canvas.
+test "no button takes a later click in a row, however long it has been there" {
+  control = each(Control.card, Control.tile)
+  tab = open_as_it_appears(control)
+  for count in ["2", "3", "9"] {
+    wait(500ms)
+    tab.fire_event(css(".choice button:last-child"), "click", detail: count)
+  }
+
+  expect saved_code(tab) == control.code
+  tab.fire_event(css(".choice button:last-child"), "click", detail: "1")
+  expect saved_code(tab).size == control.code.size + 1
+}
+
+test "a grab at the rope doesn't keep the bubble that rises under it" {
+  tab = open_as_it_appears(:bubble)
+  point_at(tab, :bubble)
+  tab.pointer_down()
+  wait(2s)
+  tab.pointer_up()
+  expect saved_code(tab) == "2-"
+}
