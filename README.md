@@ -56,9 +56,11 @@ The proofs are about the rules and the story. What the page shows of them is onl
   if the saved myth has any choice in it, unless that very myth has been given up. None is given up
   until a question has been answered yes.
 - Only tested: that the page gives those two rules the newest saved code and saves their answer,
-  that the myth given up is the one that was showing when the question came, that a reload, a second
-  tab or a browser that was killed shows what was saved, and that the later clicks of a double click
-  choose nothing. For a bubble, that last test is of the function that decides, and not in a browser.
+  that the myth given up is the one that was showing when the question came, and that a reload, a
+  second tab or a browser that was killed shows what was saved.
+- Only tested: that it takes a press to choose, that none counts until the bubbles have risen (0.75 s)
+  or the tiles have been there for 0.4 s, and that the later clicks of a double click choose nothing.
+  The cards, tiles and bubbles share one guard, and that last test is of the cards and tiles alone.
 - Not guaranteed: if the browser won't save, the myth goes on, but a reload returns to the last choice
   that was saved. And since browsers have no lock on this storage, one of two choices that two tabs
   save within a few milliseconds can be lost.

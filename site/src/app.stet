@@ -21,8 +21,8 @@ claim never uses Storage.set except [game.choose, game.begin_new_sea]
 // No myth is given up without a yes.
 claim before game.begin_new_sea(given_up) { given_up is none or dialog.confirm returned true }
 
-// Only a press on a card, a tile or a bubble makes a choice.
-claim never uses game.choose except [dock.pick, dock.Question, gestures.click]
+// Only the cards, the tiles and the bubbles make a choice.
+claim never uses game.choose except [dock.Offer, dock.Question, gestures.click]
 
 task report_broken_link {
   run while game.has_broken_link

@@ -27,6 +27,7 @@ test "churning brings up three things, and keeping one gives the story its name"
   expect tab.count(css(".kept")) == 0
   expect tab.attribute(css(".offer:nth-child(2) path:first-child"), "d") == animals.fish()[0].path
 
+  wait(700ms)
   tab.click("Keep the sea gods")
   expect tab.is_visible("Turn 2 of 12") and tab.is_visible("The Book of the Sky Fish")
   expect hoard(tab) == ["fish"] and tab.texts(css(".verse .kept")) == ["fish"]
@@ -125,7 +126,7 @@ test "pressing on while a choice settles doesn't hurry the next one" {
 test "the keyboard is enough, and pressing Enter once too often sinks nothing" {
   tab = open_myth("2-")
   tab.press("enter")
-  wait(1500ms)
+  wait(2200ms)
   tab.press("enter")
   expect offered(tab).size == 3
   for key in ["tab", "tab", "enter"] { tab.press(key) }

@@ -1,7 +1,7 @@
 // The myth that's being made, and how far its present step has got.
 import router
 import storage
-import ./phases { Phase, churning_time, settling_time }
+import ./phases { Phase, churning_time, glancing_time, rising_time, settling_time }
 import ./rules/myth { Myth, from_code }
 import ./rules/saving { save_choice, save_new_sea }
 import ./rules/things { Thing }
@@ -10,6 +10,7 @@ import ./story/narrator { Narrator }
 import ./story/story { story_of }
 
 pub var phase = Phase.resting
+var are_options_at_rest = false
 
 // Until the first save, the myth is the one that an older version of the page left, or a new one.
 live older = storage.slot("myth", "", area: :local)
@@ -51,8 +52,12 @@ pub fn finish_churning() {
   if @can_churn { @phase = :asking }
 }
 
-pub fn choose(thing: Thing) {
-  if @phase != :asking { return }
+pub live can_choose = @phase == :asking and @are_options_at_rest
+
+// The options appear under the pointer. So a click chooses nothing if it comes before they can be
+// seen, or if it's from someone who just keeps on clicking.
+pub fn choose(thing: Thing, click: PointerEvent) {
+  if not @can_choose or click.click_count > 1 { return }
   shown = copy @myth
   is_saved = @saved.change(newest => save_choice(edit newest, shown, thing))
   @phase = if is_saved { :settling(shown.options()) } else { :resting }
@@ -80,6 +85,15 @@ task move_on {
     await sleep(settling_time)
     @phase = :resting
   }
+}
+
+task let_options_come_to_rest {
+  restart on @phase
+
+  @are_options_at_rest = false
+  if @phase != :asking { return }
+  await sleep(if @myth.step() is :churning(_) { rising_time } else { glancing_time })
+  @are_options_at_rest = true
 }
 
 task rest_on_changing_myths {

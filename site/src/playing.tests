@@ -16,9 +16,10 @@ pub fn saved_code(tab: BrowserTab) -> Text {
   (tab.stored(:unsent, "myth") else "").replace("\"", "")
 }
 
+// Brings on the next choice, and waits until it can be made.
 pub fn go_on(tab: BrowserTab) {
   tab.click(css(".onward button"))
-  wait(1500ms)
+  wait(2200ms)
 }
 
 // Goes on to the next choice, and takes the option at this place, counting from 1.

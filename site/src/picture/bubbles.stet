@@ -1,6 +1,7 @@
 // The things on offer rise in bubbles. The one that's kept flies to its home, and the rest sink.
 import browser
 import ../art/marks { circle, line }
+import ../phases { rising_time }
 import ../rules/things { Thing }
 import ./brush { Brush }
 import ./geometry { Frame, Pose, ease, middle, mix }
@@ -10,6 +11,10 @@ import ./scene { Scene }
 const radius = 84.0
 const afloat_y = 648.0
 const sunken_y = 900.0
+
+// Each bubble sets off a little after the one before, and the third is afloat by `rising_time`.
+const lag_seconds = 0.1
+const ascent_seconds = F64(rising_time.ms()) / 1000.0 - 2.0 * lag_seconds
 
 fn bubble_x(place: Int) -> F64 { middle + 205.0 * F64(place - 1) }
 
@@ -25,7 +30,7 @@ pub fn thing_at(offer: [Thing], x: F64, y: F64) -> Thing? {
 pub fn paint_bubbles(brush: Brush, scene: Scene, frame: Frame) {
   if scene.phase == :asking {
     for place, thing in scene.myth.sea.offer() {
-      risen = ease((scene.age - 0.1 * F64(place)) / 0.55)
+      risen = ease((scene.age - lag_seconds * F64(place)) / ascent_seconds)
       paint_bubble(brush, thing, floating(scene, place, risen, scene.hand.pointing_at == thing))
     }
   }

@@ -3,7 +3,6 @@ import ../game
 import ../rules/myth { Step }
 import ../rules/needs { Need }
 import ../rules/sea { turn_count }
-import ../rules/things { Thing }
 import ../story/customs
 import ../story/story { latest_news }
 import ./figure { Figure }
@@ -20,11 +19,6 @@ pub view Dock() {
   </div>
 }
 
-// The cards appear under the pointer, where someone who keeps on clicking would choose one.
-fn pick(thing: Thing, event: PointerEvent) {
-  if event.click_count <= 1 { game.choose(thing) }
-}
-
 // The focus goes to the group and not to a card, so that a second press of Enter sinks nothing.
 view Offer() {
   <div class="choice" role="group" aria-labelledby="question" tabindex="-1" autofocus>
@@ -32,7 +26,11 @@ view Offer() {
     <div class="cards">
       for thing in game.myth.options() key thing {
         name = game.narrator.name(thing)
-        <button class="plain offer" aria-label="Keep the {name}" on.click={pick(thing, event)}>
+        <button
+          class="plain offer"
+          aria-label="Keep the {name}"
+          on.click={game.choose(thing, event)}
+        >
           <Figure thing={thing}/>
           <i class="coined">"the {name}"</i>
           <small>{thing.features[..3].map(feature => feature.name).join(", ")}</small>
@@ -42,21 +40,12 @@ view Offer() {
   </div>
 }
 
-// The tiles take the button's place at once, so they wait a moment before they can be pressed.
-// Otherwise the second half of a double click or a double tap would choose one.
 view Question(need: Need) {
-  var is_ready = false
-
-  task get_ready {
-    await sleep(400ms)
-    @is_ready = true
-  }
-
   <div class="choice" role="group" aria-labelledby="question" tabindex="-1" autofocus>
     <h2 id="question">{customs.question(need)}</h2>
     <div class="tiles">
       for thing in game.myth.options() key thing {
-        <button class="plain tile" on.click={if @is_ready { game.choose(thing) }}>
+        <button class="plain tile" on.click={game.choose(thing, event)}>
           <Figure thing={thing}/>
           {game.narrator.name(thing)}
         </button>

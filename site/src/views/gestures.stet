@@ -24,7 +24,7 @@ pub live hand = Hand {
 
 fn bubble_at(place: (F64, F64)?) -> Thing? {
   (x, y) = try place
-  if game.phase == :asking { thing_at(game.myth.sea.offer(), x, y) } else { none }
+  if game.can_choose { thing_at(game.myth.sea.offer(), x, y) } else { none }
 }
 
 fn locate(event: PointerEvent) -> (F64, F64) {
@@ -64,11 +64,6 @@ pub fn cancel() { @haul = none }
 pub fn leave() { @point = none }
 
 pub fn click(event: PointerEvent) {
-  kept = kept_by_click(@pressed.take(), bubble_at(locate(event)), event)
-  if kept is some(thing) { game.choose(thing) }
-}
-
-// The bubbles rise under the pointer, where someone who keeps on clicking would keep one.
-fn kept_by_click(began_on: Thing?, ended_on: Thing?, event: PointerEvent) -> Thing? {
-  if event.click_count <= 1 and began_on == ended_on { began_on } else { none }
+  began_on = @pressed.take() else return
+  if bubble_at(locate(event)) == began_on { game.choose(began_on, event) }
 }

@@ -22,6 +22,7 @@ test "hauling the rope brings things up, and letting go over a bubble doesn't ke
   expect offered(tab).is_empty()
   point_at(tab, 600.0, 650.0)
   expect offered(tab).size == 3
+  wait(1s)
   tab.pointer_up()
   expect offered(tab).size == 3 and hoard(tab).is_empty()
 }
@@ -60,26 +61,16 @@ test "a second click on the rope doesn't keep a thing that's still under the sea
   expect offered(tab).size == 3 and saved_code(tab) == "2-"
 }
 
-test "a press that slides from one bubble to another keeps neither" {
+test "a press that slides from one bubble to another, off one or onto one keeps nothing" {
   tab = open_myth("2-")
   go_on(tab)
-  point_at(tab, 395.0, 650.0)
-  tab.pointer_down()
-  point_at(tab, 600.0, 650.0)
-  tab.pointer_up()
-  expect hoard(tab).is_empty()
-}
-
-fn nth_click(count: Int) -> PointerEvent { PointerEvent { click_count: count } }
-
-// A page test's clock stands still during a double click, so no bubble can rise between its halves.
-test kept_by_click {
-  :fish, :fish, nth_click(1)  => :fish
-  :fish, :fish, nth_click(2)  => none
-  :fish, :fish, nth_click(9)  => none
-  :fish, :drums, nth_click(1) => none
-  :fish, none, nth_click(1)   => none
-  none, :fish, nth_click(1)   => none
+  for (from, to) in [(395.0, 600.0), (600.0, 702.0), (702.0, 600.0)] {
+    point_at(tab, from, 650.0)
+    tab.pointer_down()
+    point_at(tab, to, 650.0)
+    tab.pointer_up()
+    expect hoard(tab).is_empty()
+  }
 }
 
 test "a double click on a bubble keeps it, and doesn't go on to the next turn" {
