@@ -6,8 +6,9 @@ geese becomes a school of sky fish, and that's what is drawn crossing the sky. T
 and have to cook, court and travel with your twelve things.
 
 - Drag the rope to and fro, or press **Churn the sea**. Then pick a bubble or its card.
-- In the story, red words are true names and blue ones are made up. Point at a blue one, or tap it,
-  to see what it stands for. **Words** is the whole vocabulary.
+- In the story, red words are true names and blue ones are made up. To see what a blue one stands
+  for, point at it, tap it, or Tab to the story and press ← or →. **Words** lists what exists, and
+  what each sunk thing is called now.
 - Your myth is saved in the browser. At the end you can copy a link or the story, or save the picture.
 
 It's written in Stet, whose pages are experimental, and it has been tried only in Chromium.
@@ -106,5 +107,5 @@ In site/src, `rules/` has the rules and their claims, `rules/proofs/` their lemm
 narrator and the script, `art/` the sketches, `picture/` the canvas and `views/` the markup.
 `game.stet` holds the state, and `app.stet` has the claims about the whole page.
 
-The page uses Stet's look, icons, dialog, tabs, toasts and tooltips. It leaves out widgets/shortcuts,
-since Tab and Enter reach every choice.
+The page uses Stet's look, icons, dialog, list_keys, tabs, toasts and tooltips. It leaves out
+widgets/shortcuts, since Tab and Enter reach every choice.

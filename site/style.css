@@ -123,6 +123,10 @@ body { background: var(--night); color: var(--ink) }
 .book [role="tabpanel"] { display: grid; grid-template: minmax(0, 1fr) / minmax(0, 1fr); margin: 0; padding: 0 }
 .leaves { overflow-y: auto; padding: 0 1.75rem 2rem; outline-offset: -3px; scrollbar-color: var(--rule) transparent }
 
+/* This is said only while the keyboard is in the story. */
+.keys { display: none; margin: 0; padding: 0.3rem 1rem; border-top: 1px solid var(--rule); color: var(--faded); font-size: 0.85rem; text-align: center }
+.leaves:is(:focus-visible, :has(:focus-visible)) + .keys { display: block }
+
 .leaves h3 {
   margin: 1.4rem 0 0.5rem;
   color: var(--faded);
@@ -136,7 +140,7 @@ body { background: var(--night); color: var(--ink) }
 .verse .passage { margin-bottom: 0.6rem; font-size: 1.05rem; line-height: 1.55; animation: appear 0.7s }
 .verse:first-child h3 + .passage::first-letter { float: left; padding: 0.08em 0.1em 0 0; color: var(--kept); font-size: 3.3em; line-height: 0.85 }
 
-.passage .coined { outline: none; text-decoration: underline dotted rgb(39 87 154 / 0.5); text-underline-offset: 0.2em; cursor: help }
+.passage .coined { text-decoration: underline dotted rgb(39 87 154 / 0.5); text-underline-offset: 0.2em; cursor: help }
 
 .riddle { display: grid; grid-template-columns: 3.4rem minmax(0, 1fr); gap: 0.1rem 0.8rem; line-height: 1.25; text-align: left }
 .riddle .figure { grid-row: span 3; align-self: center }

@@ -1,4 +1,5 @@
 // The story, which grows beside the picture, and its vocabulary.
+import widgets/list_keys
 import widgets/tabs
 import ../game
 import ./glossary { Glossary }
@@ -43,6 +44,8 @@ view Verses() {
     tabindex="0"
     role="region"
     aria-label="The story"
+    aria-describedby="story-keys"
+    on.keydown={go_to_name(event)}
     follow={if not game.is_visiting { @paragraph_count }}
   >
     for index, verse in game.story.verses key index {
@@ -52,4 +55,20 @@ view Verses() {
       </section>
     }
   </div>
+  <p class="keys" id="story-keys">"The ← and → keys go through the made-up names."</p>
+}
+
+const made_up_names = ".verse .coined[role=button]"
+
+// Only Left and Right move the focus, so that the other keys still scroll the story.
+fn go_to_name(event: KeyEvent) {
+  if event.shift or event.ctrl or event.alt or event.meta { return }
+  move = list_keys.move_for(event.key, :row) else return
+  if move is not (:next | :previous) { return }
+  event.prevent_default()
+  names = Window.find(made_up_names, "")
+  focused = names.find_where(((_, has_focus)) => has_focus)
+  if list_keys.item_after(move, focused, names.size, :stop, _ => true) is some(place) {
+    Window.focus_match(made_up_names, place)
+  }
 }

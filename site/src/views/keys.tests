@@ -28,6 +28,9 @@ test "the keyboard can open the explanation of every made-up name on the page, i
     tab.press("right")
     tab.press(if index % 2 == 0 { "enter" } else { "space" })
     expect explained(tab) == [name]
+
+    // The hover card takes a moment to go, and until then Escape is for that.
+    wait(600ms)
     tab.press("escape")
     expect explained(tab).is_empty()
   }

@@ -17,7 +17,7 @@ pub view Passage(spans: [Span]) {
   </p>
 }
 
-// Tab passes these by, since a story has about a hundred. The glossary serves the keyboard.
+// Tab passes these by, since a story has about a hundred. The book has the arrow keys reach them.
 view MadeUpName(coinage: Coinage) {
   <tooltips.HoverCard delay={150ms}>
     view label() {
@@ -26,7 +26,8 @@ view MadeUpName(coinage: Coinage) {
         role="button"
         tabindex="-1"
         on.click={@opened = coinage}
-        on.keydown.enter={@opened = coinage}
+        on.keydown.enter.prevent={@opened = coinage}
+        on.keydown.space.prevent={@opened = coinage}
       >
         {coinage.words}
       </i>
