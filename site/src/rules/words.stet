@@ -254,6 +254,12 @@ pub fn Lexicon.say(self, thing: Thing, form: Form = :plain) -> Text {
       }
   }
 
+  // It borrows from both, and not from one of them twice.
+  claim if not @sea.has(thing) {
+    words_for(_, likeness(@sea, thing).nearest) called
+      and words_for(_, likeness(@sea, thing).next) called
+  }
+
   if @sea.has(thing) {
     return inflect(words_for(@sea, thing), "", form, is_single(thing))
   }
