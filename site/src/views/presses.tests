@@ -68,3 +68,12 @@ test "a grab at the rope doesn't keep the bubble that rises under it" {
   tab.pointer_up()
   expect saved_code(tab) == "2-"
 }
+
+// The claim about who may choose would let the cards or the tiles do it on a timer.
+test "a choice that's left alone is never made" {
+  control = each(Control.card, Control.tile)
+  tab = open_as_it_appears(control)
+  tab.hide()
+  wait(24h)
+  expect saved_code(tab) == control.code
+}
