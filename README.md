@@ -18,6 +18,23 @@ It's written in Stet, whose pages are experimental, and it has been tried only i
     stet test --thorough --scripts    # needs Chromium, and Python for the script in test/
     stet release                      # writes the site to site/dist
 
+## Open questions for the owner
+
+1. **Should a sunk thing's later names sink too?** Only the name on its card does. In sea 161, Words
+   lists the sunk fish as "sea mushrooms" after the first turn, and the moon rises as "the sea
+   mushroom" at the third (`161-v4`). In 107 of 200 sample myths a card had a name that Words had
+   given to something that sank, and in 10 the story had. Keeping those names back too would add
+   adjectives, also to the stories behind old links.
+2. **Should a choice be refused if the browser won't save it?** Today a notice says so and the myth
+   goes on, and the next save that works has every choice. A reload before then offers again what
+   sank. Refusing would stop anyone from playing whose browser allows no storage.
+3. **Should a second tab be kept from choosing?** Browsers have no lock on this storage, so if two
+   tabs choose within a few milliseconds, one choice is lost and both tabs then show the other.
+4. **Should the first sea be saved before anything is chosen?** It isn't, so a reload on the first
+   turn brings other gods and another offer, as **New sea** would.
+5. **Should a saved myth that can't be read be kept aside?** Today the next save replaces it unasked.
+   Only an edit by hand, or a later version of the page, could leave one.
+
 ## The rules
 
 The proofs are about the rules and the story. What the page shows of them is only tested.
@@ -62,9 +79,8 @@ The proofs are about the rules and the story. What the page shows of them is onl
 - Only tested: that it takes a press to choose, that none counts until the bubbles have risen (0.75 s)
   or the tiles have been there for 0.4 s, and that the later clicks of a double click choose nothing.
   The cards, tiles and bubbles share one guard, and that last test is of the cards and tiles alone.
-- Not guaranteed: if the browser won't save, the myth goes on, but a reload returns to the last choice
-  that was saved. And since browsers have no lock on this storage, one of two choices that two tabs
-  save within a few milliseconds can be lost.
+- Not guaranteed: a choice that the browser won't save, or one of two that are made at the same
+  instant in two tabs (questions 2 and 3).
 
 **When a thing sinks, the name on its card sinks with it.** For the rest of that myth, no other thing
 is offered or spoken of under that name. One that would have been is named from the same two things,
@@ -98,7 +114,8 @@ Nothing about the picture is proved. Tests read back a few of its pixels.
   several if need be.
 - The fish rise in the first two turns and the birds in the last. The rest is chance.
 - **New sea** starts another myth, in which everything can rise again and every name is free. It asks
-  first, unless nothing has been chosen yet in any tab.
+  first, unless nothing has been chosen yet in any tab. If another tab chooses while the question is
+  open, a yes sinks nothing, and a notice says why.
 - An open explanation closes if the myth changes under it, as it may by a link or in another tab.
 
 ## The code
