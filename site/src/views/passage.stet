@@ -17,7 +17,7 @@ pub view Passage(spans: [Span]) {
   </p>
 }
 
-// Tab passes these by, since a story has about a hundred. The book has the arrow keys reach them.
+// Tab passes these by, since a story has about a hundred. Left and Right reach them in the book.
 view MadeUpName(coinage: Coinage) {
   <tooltips.HoverCard delay={150ms}>
     view label() {

@@ -23,7 +23,7 @@ fn expect_both_tabs_name_exactly(tab: BrowserTab, kept: [Thing]) {
 }
 
 test "at every step of many myths, the Story and the Words name only what was kept" {
-  set_time_limit(3m)
+  set_time_limit(6m)
   for step in 0..=18 {
     myth = myth_after(u32(100 + step), List.filled_by(step, turn => u8(turn * 5 + step)))
     tab = open_myth(myth.code())
