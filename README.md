@@ -18,22 +18,38 @@ It's written in Stet, whose pages are experimental, and it has been tried only i
     stet test --thorough --scripts    # needs Chromium, and Python for the script in test/
     stet release                      # writes the site to site/dist
 
-## Open questions for the owner
+## Settled limits
 
-1. **Should a sunk thing's later names sink too?** Only the name on its card does. In sea 161, Words
-   lists the sunk fish as "sea mushrooms" after the first turn, and the moon rises as "the sea
-   mushroom" at the third (`161-v4`). In 107 of 200 sample myths a card had a name that Words had
-   given to something that sank, and in 10 the story had. Keeping those names back too would add
-   adjectives, also to the stories behind old links.
-2. **Should a choice be refused if the browser won't save it?** Today a notice says so and the myth
-   goes on, and the next save that works has every choice. A reload before then offers again what
-   sank. Refusing would stop anyone from playing whose browser allows no storage.
-3. **Should a second tab be kept from choosing?** Browsers have no lock on this storage, so if two
-   tabs choose within a few milliseconds, one choice is lost and both tabs then show the other.
-4. **Should the first sea be saved before anything is chosen?** It isn't, so a reload on the first
-   turn brings other gods and another offer, as **New sea** would.
-5. **Should a saved myth that can't be read be kept aside?** Today the next save replaces it unasked.
-   Only an edit by hand, or a later version of the page, could leave one.
+1. **Only the name on a thing's card sinks with it.** Its later names stay free, since keeping them
+   back would change the stories behind old links. In sea 161, Words lists the sunk fish as "sea
+   mushrooms" after the first turn, and the moon rises as "the sea mushroom" at the third (`161-v4`).
+2. **A choice stands even if the browser won't save it.** A notice says so and the myth goes on, and
+   the next save that works has every choice. A reload before then offers again what sank.
+3. **Any tab may choose.** Browsers have no lock on this storage, so if two tabs choose within a few
+   milliseconds, one choice is lost and both tabs then show the other.
+4. **The first sea isn't saved until something is chosen.** A reload on the first turn brings other
+   gods and another offer, as **New sea** would.
+5. **A saved myth that can't be read isn't kept aside.** The next save replaces it unasked. Only an
+   edit by hand, or a later version of the page, could leave one.
+
+## What sank bears a grudge
+
+After the sixth need, your own myth has a button beside the keepsakes, **Something stirs below**.
+Three sunk things then trouble the people in turn: their cooking, their courting and their travel.
+
+- **Who bears it.** The sunk thing that shares most features with the craft's two things, added up.
+  A tie goes to the one that sank first, and then to the one whose card came first. No thing bears
+  two grudges, so a craft passes over those that trouble an earlier one.
+- **The trouble.** A verse says when the thing sank and under what name, what it's called now if that
+  differs, and what it does to the craft's two things. Each of the 36 has a trouble of its own.
+- **The offering** is any kept thing that hasn't served for a need or an offering. It's a choice like
+  the others, and adds its letter to the link. The offered thing still exists, and keeps its name.
+- **What comes of it.** If the two share three features or more, a peace and a festival. If two, a
+  truce and a taboo. Otherwise a feud and a curse. A closing verse goes by the number of feuds.
+- **The picture and Words** show a jealous thing once its verse is told, and then what came of it.
+- **A myth is finished** once its needs are met, with no offerings or with three. Only then does it
+  have keepsakes, or open from a link. The new verses follow "Ever since", and nothing before them
+  changes. A visitor can't go on with someone else's myth.
 
 ## The rules
 
@@ -80,7 +96,7 @@ The proofs are about the rules and the story. What the page shows of them is onl
   or the tiles have been there for 0.4 s, and that the later clicks of a double click choose nothing.
   The cards, tiles and bubbles share one guard, and that last test is of the cards and tiles alone.
 - Not guaranteed: a choice that the browser won't save, or one of two that are made at the same
-  instant in two tabs (questions 2 and 3).
+  instant in two tabs (limits 2 and 3).
 
 **When a thing sinks, the name on its card sinks with it.** For the rest of that myth, no other thing
 is offered or spoken of under that name. One that would have been is named from the same two things,
@@ -97,6 +113,12 @@ said before it sank stays as it was said.
   and hasn't served yet, and with nothing else. There's always something to choose.
 - Proved: the story looks up each need's custom by the thing that met that need.
 - Only tested: the words of the customs, and that none brings in another creatable thing.
+
+**A thing with a grudge stays sunk.** It's never an option, and never gets its true name.
+
+**Every myth has three different grudges, and each ends as the shared features say.**
+
+**Only what was kept is offered up, and nothing serves twice.**
 
 That a line of the script has no broken slot is checked each time it's told. The tests tell them all.
 
