@@ -10,6 +10,8 @@ pub fn myth_after(seed: u32, picks: [u8]) -> Myth {
   myth
 }
 
+pub fn myth_of(code: Str) -> Myth { from_code(code) else panic("{code} is a myth") }
+
 test "a myth is twelve turns and then six needs" (seed: u32, picks: [u8; 18]) {
   for turn in 0..12 {
     expect myth_after(seed, picks[..turn]).step() == :churning(turn)

@@ -12,3 +12,11 @@ pub table Need | craft: Craft | usual: Thing {
   mount        | :travel      | :horses
   guide        | :travel      | :stars
 }
+
+// A craft's two needs, in order.
+pub fn Craft.needs(self) -> (Need, Need) {
+  claim Int(result.0) < Int(result.1)
+  claim every need: Need { (need.craft == self) == (need == result.0 or need == result.1) }
+
+  (Need.all[2 * Int(self)], Need.all[2 * Int(self) + 1])
+}
