@@ -32,7 +32,7 @@ pub live story = story_of(@myth, is_asking: @phase == :asking)
 
 fn finished_myth(code: Str) -> Myth? {
   found = try from_code(code)
-  if found.step() == :finished { found } else { none }
+  if found.is_finished() { found } else { none }
 }
 
 // Brings on the next choice.
@@ -41,7 +41,7 @@ pub fn go_on() {
   match @myth.step() {
     :churning(_) => @phase = :churning
     :living(_) => @phase = :asking
-    :finished => {}
+    :appeasing(_) | :ended => {}
   }
 }
 

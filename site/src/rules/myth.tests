@@ -12,7 +12,7 @@ pub fn myth_after(seed: u32, picks: [u8]) -> Myth {
 
 pub fn myth_of(code: Str) -> Myth { from_code(code) else panic("{code} is a myth") }
 
-test "a myth is twelve turns and then six needs" (seed: u32, picks: [u8; 18]) {
+test "a myth is twelve turns, six needs and three offerings" (seed: u32, picks: [u8; 21]) {
   for turn in 0..12 {
     expect myth_after(seed, picks[..turn]).step() == :churning(turn)
   }
@@ -23,9 +23,30 @@ test "a myth is twelve turns and then six needs" (seed: u32, picks: [u8; 18]) {
     expect myth.used_for(need) is none
   }
 
+  for index, craft in Craft.all {
+    myth = myth_after(seed, picks[..18 + index])
+    expect myth.step() == :appeasing(craft) and myth.options().size == 6 - index
+    expect myth.offering_for(craft) is none
+  }
+
   myth = myth_after(seed, picks)
-  expect myth.step() == :finished and myth.options().is_empty()
+  expect myth.step() == :ended and myth.options().is_empty()
   expect Set.of(myth.used).size == 6 and myth.used_for(:guide) == myth.used[5]
+  expect Set.of(myth.used + myth.offerings).size == 9
+  expect myth.offering_for(:travel) == myth.offerings[2]
+}
+
+test "a myth is finished with no offerings or with three" {
+  count = each(0..=21)
+  expect myth_after(7, List.filled(count, u8(0))).is_finished() == (count is 18 | 21)
+}
+
+test "an offering is something that was kept and hasn't served, and there's no fourth" {
+  code = "4242-5bc6hgy8v1325231v8"
+  expect myth_of(code).options() == [Thing.fish, :sun, :tigers, :lightning, :rain, :bells]
+  expect myth_of("{code}6hb").offerings == [Thing.tigers, :lightning, :fish]
+  expect myth_of("{code}6hb").sea == myth_of(code).sea
+  for added in ["66b", "5hb", "9hb", "6hbc"] { expect from_code("{code}{added}") is none }
 }
 
 test "the people can't use what sank, what was there at first, or one thing twice" {

@@ -16,7 +16,9 @@ pub table Need | craft: Craft | usual: Thing {
 // A craft's two needs, in order.
 pub fn Craft.needs(self) -> (Need, Need) {
   claim Int(result.0) < Int(result.1)
-  claim every need: Need { (need.craft == self) == (need == result.0 or need == result.1) }
+  claim every need: Need {
+    (need.craft == self) == (need == result.0 or need == result.1)
+  }
 
   (Need.all[2 * Int(self)], Need.all[2 * Int(self) + 1])
 }

@@ -108,7 +108,7 @@ fn people_verses(narrator: Narrator, myth: Myth, need_count: Int) -> List<Verse>
     verses.push(Verse { heading: customs.heading(craft), paragraphs })
   }
 
-  if myth.step() == :finished { verses.push(epilogue(narrator, myth.sea)) }
+  if myth.are_needs_met() { verses.push(epilogue(narrator, myth.sea)) }
   verses
 }
 

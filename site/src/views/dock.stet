@@ -75,7 +75,7 @@ view Pause() {
         </p>
       }
     </div>
-    if game.myth.step() == :finished {
+    if game.myth.is_finished() {
       <Keepsakes/>
     } else {
       <div class="onward">

@@ -36,6 +36,19 @@ test "a link to a myth's earlier turn can't be used to get back what sank" {
   expect tab.is_visible("That link doesn't hold a whole myth, so here is your own sea.")
 }
 
+test "a link opens with no offerings or with three that could have been made" {
+  set_time_limit(2m)
+  tab = open_myth("2-b")
+  for letters in ["", "6hb", "6", "6h", "66b", "5hb", "9hb", "6hbc"] {
+    tab.visit("/?myth=4242-5bc6hgy8v1325231v8{letters}")
+    is_whole = letters is "" | "6hb"
+    expect (letters, hoard(tab).size) == (letters, if is_whole { 12 } else { 1 })
+    expect tab.is_visible("Copy a link") == is_whole
+    expect tab.is_visible("That link doesn't hold a whole myth, so here is your own sea.")
+      != is_whole
+  }
+}
+
 test "the story is copied whole" {
   tab = open_myth(finished)
   tab.click("Copy the story")

@@ -13,7 +13,7 @@ proof fn is_an_earlier_myth(early: Myth, late: Myth) {
   require leads_to(early, late)
   claim early.sea.kept.size <= late.sea.kept.size
     and early.sea == late.sea.after_turns(early.sea.kept.size)
-  claim early.used.is_prefix_of(late.used)
+  claim early.used.is_prefix_of(late.used) and early.offerings.is_prefix_of(late.offerings)
 
   choices_settle_a_sea(early.sea, late.sea.after_turns(early.sea.kept.size))
 }
