@@ -43,3 +43,18 @@ pub fn outcome_of(jealous: Thing, offering: Thing) -> Outcome {
     else => :peace
   }
 }
+
+pub data Grudge { craft: Craft, thing: Thing, offering: Thing? }
+
+// The grudges that have come to light. With `is_asking`, that includes the one that's next to be
+// offered something.
+pub fn known_grudges(myth: Myth, is_asking: Bool) -> List<Grudge> {
+  count = myth.offerings.size + Int(is_asking and myth.step() is :appeasing(_))
+  if count == 0 { return [] }
+  jealous = jealous_things(myth)
+  Craft.all[..count].map(craft => Grudge {
+    craft,
+    thing: jealous[Int(craft)],
+    offering: myth.offering_for(craft),
+  })
+}

@@ -118,6 +118,14 @@ pub fn Sea.after_turns(self, count: Int) -> Sea {
   Sea { order: @order, kept: @kept[..count], sunk }
 }
 
+// The turn at which a thing sank.
+pub fn Sea.turn_of_sinking(self, thing: Thing) -> Int {
+  require @sunk.has(thing)
+  claim 0 <= result < @kept.size and @after_turns(result).offer().has(thing)
+
+  (@sunk.find(thing) else panic("it has sunk")) / (offer_size - 1)
+}
+
 // Whether this is what `earlier` became in one turn.
 pub spec fn Sea.follows(self, earlier: Sea) -> Bool {
   @kept.size == earlier.kept.size + 1 and @after_turns(earlier.kept.size) == earlier

@@ -1,5 +1,6 @@
 // The story of a myth. Each verse is told with the words that existed at its moment, so keeping a
 // thing later never changes what has been said.
+import ../rules/grudges { Grudge, known_grudges, things_for }
 import ../rules/myth { Myth }
 import ../rules/needs { Craft, Need }
 import ../rules/sea { Sea, choices_settle_a_sea }
@@ -9,6 +10,7 @@ import ./gods { Gods, gods_of }
 import ./lore { lore }
 import ./narrator { Narrator, Paragraph, plain_text, slot }
 import ./script
+import ./troubles
 
 pub data Verse { heading: Text, paragraphs: List<Paragraph> }
 pub data Story { title: Text, verses: List<Verse> }
@@ -57,6 +59,11 @@ pub fn story_of(myth: Myth, is_asking: Bool = false) -> Story {
     if is_asking { verses.push(rising_verse(narrator, turn, sea.offer())) }
   } else {
     verses.append(people_verses(narrator, myth, myth.used.size + Int(is_asking)))
+  }
+
+  for grudge in known_grudges(myth, is_asking) {
+    earlier = Narrator(myth.sea.after_turns(myth.sea.turn_of_sinking(grudge.thing)), gods)
+    verses.push(grudge_verse(earlier, narrator, myth, grudge))
   }
 
   Story { title: "The Book of the {title_case(narrator.name(:birds))}", verses }
@@ -130,6 +137,19 @@ fn epilogue(narrator: Narrator, sea: Sea) -> Verse {
     heading: "Ever since",
     paragraphs: [narrator.tell(script.farewell), narrator.tell(last_line)],
   }
+}
+
+// The name that a thing sank under is said, and explained, by the narrator who saw it rise.
+fn grudge_verse(earlier: Narrator, narrator: Narrator, myth: Myth, grudge: Grudge) -> Verse {
+  Grudge { craft, thing, .. } = grudge
+  ordinal = ordinals[earlier.lexicon.sea.kept.size]
+  is_renamed = narrator.name(thing) != earlier.name(thing)
+  renaming = if is_renamed { ", and we now call it the {slot(thing)}" } else { "" }
+  waking = narrator.tell("{troubles.stirring(craft)} It sank at the {ordinal} churning as the ")
+    + earlier.tell(slot(thing))
+    + narrator.tell("{renaming}. {troubles.complaint(craft)}")
+  trouble = narrator.tell(troubles.trouble(thing, craft, things_for(myth, craft)))
+  Verse { heading: troubles.heading(craft), paragraphs: [waking, trouble] }
 }
 
 // What came of the latest choice, or none if there hasn't been one.

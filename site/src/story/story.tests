@@ -56,10 +56,11 @@ test "the title follows the narrator's word for birds" {
 
 test "a finished story names exactly the twelve things that were kept" (
   seed: u32,
-  picks: [u8; 18],
+  picks: [u8; 21],
 ) {
-  myth = myth_after(seed, picks)
-  expect named_in(story_of(myth).text()) == myth.sea.kept.sorted_by(thing => Int(thing))
+  for myth in [myth_after(seed, picks[..18]), myth_after(seed, picks)] {
+    expect named_in(story_of(myth).text()) == myth.sea.kept.sorted_by(thing => Int(thing))
+  }
 }
 
 test "the people's verses stop at the need that's waiting" {

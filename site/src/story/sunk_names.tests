@@ -39,7 +39,7 @@ fn expect_not_sunk(sunk: Map<Text, Thing>, words: Str, thing: Thing) {
 
 test "nothing is offered or spoken of under the name that another thing sank under" (
   seed: u32,
-  picks: [u8; 18],
+  picks: [u8; 21],
 ) {
   verses = story_of(myth_after(seed, picks)).verses
   var sunk = Map<Text, Thing>(), narrator = Narrator(myth_after(seed, []).sea, gods_of(seed))

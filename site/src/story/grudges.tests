@@ -1,0 +1,79 @@
+// The verses that follow "Ever since".
+import ../rules/grudges { jealous_things }
+import ../rules/myth { myth_after, myth_of }
+import ./narrator { Coinage, Span, plain_text }
+import ./story { Verse, story_of }
+
+// The first part has 18 verses.
+fn later_verses(code: Str, is_asking: Bool = false) -> List<Verse> {
+  story_of(myth_of(code), is_asking: is_asking).verses[18..]
+}
+
+fn told(verse: Verse) -> Text { verse.paragraphs.map(plain_text).join(" ") }
+
+fn coinages(spans: [Span]) -> List<Coinage> {
+  spans.filter_map(span => if span is :coinage(coinage) { some(coinage) } else { none })
+}
+
+test "no trouble is told until it's asked for" {
+  expect later_verses("4242-5bc6hgy8v1325231v8").is_empty()
+  expect later_verses("4242-5bc6hgy8v1325231v8", is_asking: true).size == 1
+  expect later_verses("4242-5bc6hgy8v1325231v86").size == 1
+  expect later_verses("4242-5bc6hgy8v1325231v86", is_asking: true).size == 2
+  expect story_of(myth_of("4242-5bc6hgy8v1325231v"), is_asking: true).verses.size == 17
+}
+
+test "a verse says when its thing sank, under what name, and what it's called now" {
+  [cooking, courting, travel, ..] =
+    later_verses("4242-5bc6hgy8v1325231v86hb").map(told) else panic("there are three troubles")
+  expect cooking.contains(
+    "sank at the first churning as the singing rope gods, and we now call it the frog tigers."
+  )
+  expect cooking.contains("the frog tigers prowled round and round beneath the cattle")
+  expect cooking.contains("dragged the bees nearer the edge. The cooks")
+  expect courting.contains(
+    "sank at the last churning as the sky fish, and we now call it the bee fish."
+  )
+  expect courting.contains("took the moths and the serpents")
+  expect travel.contains(
+    "sank at the ninth churning as the curd tigers, and we now call it the moth mushrooms."
+  )
+  expect travel.contains("near the mushrooms without weeping, or near the frogs")
+}
+
+test "a thing that's still called what it sank as gets no second name" {
+  cooking = later_verses("16642-coqf7hgp0wiafqaihwpgo")[0]
+  expect told(cooking).contains("churning as the churn trees. “")
+  expect coinages(cooking.paragraphs[0]).size == 1
+}
+
+test "the name that a thing sank under is explained just as it was when it rose" (
+  seed: u32,
+  picks: [u8; 21],
+) {
+  myth = myth_after(seed, picks)
+  verses = story_of(myth).verses
+  for index, thing in jealous_things(myth) {
+    names = coinages(verses[18 + index].paragraphs[0])
+    rising = verses[1..13].first_where(verse => {
+      coinages(verse.paragraphs[0]).reversed()[..3].any(card => card.thing == thing)
+    }) else panic("everything rises")
+
+    expect coinages(rising.paragraphs[0]).reversed()[..3].has(names[0])
+    expect told(verses[18 + index]).contains("sank at the{rising.heading[3..]} as")
+
+    present = coinages(verses[18 + index].paragraphs[1])[0]
+    expect names[1..] == if present.words == names[0].words { [] } else { [present] }
+  }
+}
+
+test "going on only ever adds to the story" (seed: u32, picks: [u8; 21]) {
+  var story = story_of(myth_after(seed, picks[..18])).text()
+  for count in 18..=21 {
+    for is_asking in [false, true] {
+      longer = story_of(myth_after(seed, picks[..count]), is_asking: is_asking).text()
+      expect longer.starts_with(story)
+      story = longer
+    }
+  }
+}
