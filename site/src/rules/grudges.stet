@@ -46,6 +46,9 @@ pub fn outcome_of(jealous: Thing, offering: Thing) -> Outcome {
 
 pub data Grudge { craft: Craft, thing: Thing, offering: Thing? }
 
+// There's none until something has been offered.
+pub fn Grudge.outcome(self) -> Outcome? { outcome_of(@thing, try @offering) }
+
 // The grudges that have come to light. With `is_asking`, that includes the one that's next to be
 // offered something.
 pub fn known_grudges(myth: Myth, is_asking: Bool) -> List<Grudge> {

@@ -1,7 +1,8 @@
 // The verses that follow "Ever since".
-import ../rules/grudges { jealous_things }
+import ../rules/grudges { Outcome, jealous_things }
 import ../rules/myth { myth_after, myth_of }
 import ./narrator { Coinage, Span, plain_text }
+import ./offerings { closings }
 import ./story { Verse, story_of }
 
 // The first part has 18 verses.
@@ -75,5 +76,80 @@ test "going on only ever adds to the story" (seed: u32, picks: [u8; 21]) {
       expect longer.starts_with(story)
       story = longer
     }
+  }
+}
+
+// What each offering's paragraph says before it comes to the festival, taboo or curse.
+fn verdicts(code: Str) -> List<Text> {
+  later_verses(code)[..3]
+    .map(verse => plain_text(verse.paragraphs[2]).split('.').list()[..2].join("."))
+}
+
+fn closing(code: Str) -> Text {
+  told(later_verses(code)[3]).replace("the sea", "the [sea]").replace("the curd", "the [curd]")
+}
+
+test "a peace, a truce and a feud each give the features that were shared" {
+  code = "4242-5bc6hgy8v1325231v86hb"
+  expect verdicts(code) == [
+    "They offered the tigers to the frog tigers. Both were fierce, shaggy, walking, sharp and living, and so there was a peace",
+    "They offered the lightning to the bee fish. Both were high and swift, and so there was a truce",
+    "They offered the fish to the moth mushrooms. Both were living, but that was all, and so there was a feud",
+  ]
+  [cooking, courting, travel, _] = later_verses(code).map(told) else panic("there are four verses")
+  expect cooking.contains(
+    "festival, when they cook the bees over the cattle on the shore, and send out the first helping with the tigers."
+  )
+  expect courting.contains(
+    "taboo to give the moths, or to answer like the serpents, within sight of the lightning."
+  )
+  expect travel.contains(
+    "rides on the mushrooms and steers by the frogs arrives, after great hardship, back at the fish."
+  )
+  expect closing(code) == closings[1] and closings[1].contains("one is not")
+}
+
+test "exactly three shared features make a peace" {
+  code = "3-bw4l78eqghsxwg74lqhsb"
+  expect verdicts(code).map(verdict => Text(verdict.cut_text(". ").1 else "")) == [
+    "Both were high, long and shining, and so there was a peace",
+    "Both were painted, red and living, and so there was a peace",
+    "Both were nourishing, countless and living, and so there was a peace",
+  ]
+  expect closing(code) == closings[0]
+    and closings[0].contains("nothing down there wishes them harm")
+}
+
+test "one shared feature, or none, makes a feud" {
+  code = "8-ohejwmug0s53ohejwmsug"
+  expect verdicts(code).map(verdict => Text(verdict.cut_text(". ").1 else "")) == [
+    "The two had nothing in common, and so there was a feud",
+    "Both were round, but that was all, and so there was a feud",
+    "The two had nothing in common, and so there was a feud",
+  ]
+  expect closing(code) == closings[3] and closings[3].contains("three things lie awake")
+}
+
+test "two feuds have a closing verse of their own" {
+  code = "16642-coqf7hgp0wiafqaihwpgo"
+  expect verdicts(code).map(verdict => Text(verdict.cut_last(' ').1 else ""))
+    == ["feud", "peace", "feud"]
+  expect closing(code) == closings[2] and closings[2].contains("two enemies")
+}
+
+test "a verse has the one word that its shared features call for, and not before the offering" (
+  seed: u32,
+  picks: [u8; 21],
+) {
+  myth = myth_after(seed, picks)
+  for index, thing in jealous_things(myth) {
+    shared = myth.offerings[index].features.count(feature => thing.features.has(feature))
+    expected = if shared >= 3 { Outcome.peace } else if shared == 2 { :truce } else { :feud }
+    verse = told(later_verses(myth.code())[index])
+    expect Outcome.all.filter(outcome => verse.contains(outcome.name)) == [expected]
+
+    asking = later_verses(myth_after(seed, picks[..18 + index]).code(), is_asking: true)
+    expect asking.size == index + 1 and asking[index].paragraphs.size == 2
+    expect not Outcome.all.any(outcome => told(asking[index]).contains(outcome.name))
   }
 }

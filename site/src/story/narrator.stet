@@ -71,6 +71,11 @@ pub fn Narrator.coin(self, missing: Thing) -> Coinage {
 // The slot that stands for a thing, for lines that are put together as the myth goes on.
 pub fn slot(thing: Thing) -> Text { "[{thing.name}]" }
 
+// Gives "a, b and c", of two or more.
+pub fn joined(items: [Text]) -> Text {
+  items[..items.size - 1].join(", ") + " and " + items[items.size - 1]
+}
+
 pub fn plain_text(paragraph: [Span]) -> Text {
   paragraph
     .map(span => match span {

@@ -1,6 +1,6 @@
 // The story of a myth. Each verse is told with the words that existed at its moment, so keeping a
 // thing later never changes what has been said.
-import ../rules/grudges { Grudge, known_grudges, things_for }
+import ../rules/grudges { Grudge, Outcome, known_grudges, things_for }
 import ../rules/myth { Myth }
 import ../rules/needs { Craft, Need }
 import ../rules/sea { Sea, choices_settle_a_sea }
@@ -8,7 +8,8 @@ import ../rules/things { Thing }
 import ./customs
 import ./gods { Gods, gods_of }
 import ./lore { lore }
-import ./narrator { Narrator, Paragraph, plain_text, slot }
+import ./narrator { Narrator, Paragraph, joined, plain_text, slot }
+import ./offerings
 import ./script
 import ./troubles
 
@@ -61,10 +62,13 @@ pub fn story_of(myth: Myth, is_asking: Bool = false) -> Story {
     verses.append(people_verses(narrator, myth, myth.used.size + Int(is_asking)))
   }
 
-  for grudge in known_grudges(myth, is_asking) {
+  grudges = known_grudges(myth, is_asking)
+  for grudge in grudges {
     earlier = Narrator(myth.sea.after_turns(myth.sea.turn_of_sinking(grudge.thing)), gods)
     verses.push(grudge_verse(earlier, narrator, myth, grudge))
   }
+
+  if myth.step() == :ended { verses.push(closing_verse(narrator, grudges)) }
 
   Story { title: "The Book of the {title_case(narrator.name(:birds))}", verses }
 }
@@ -149,12 +153,30 @@ fn grudge_verse(earlier: Narrator, narrator: Narrator, myth: Myth, grudge: Grudg
     + earlier.tell(slot(thing))
     + narrator.tell("{renaming}. {troubles.complaint(craft)}")
   trouble = narrator.tell(troubles.trouble(thing, craft, things_for(myth, craft)))
-  Verse { heading: troubles.heading(craft), paragraphs: [waking, trouble] }
+  var paragraphs: List<Paragraph> = [waking, trouble]
+  if offering_line(myth, grudge) is some(line) { paragraphs.push(narrator.tell(line)) }
+  Verse { heading: troubles.heading(craft), paragraphs }
+}
+
+fn offering_line(myth: Myth, grudge: Grudge) -> Text? {
+  offering = try grudge.offering
+  outcome = try grudge.outcome()
+  legacy = offerings.legacy(grudge.craft, outcome, offering, things_for(myth, grudge.craft))
+  "{offerings.verdict(grudge.thing, offering, outcome)} {legacy}"
+}
+
+fn closing_verse(narrator: Narrator, grudges: [Grudge]) -> Verse {
+  line = offerings.closings[grudges.count(grudge => grudge.outcome() == Outcome.feud)]
+  Verse { heading: offerings.closing_heading, paragraphs: [narrator.tell(line)] }
 }
 
 // What came of the latest choice, or none if there hasn't been one.
 pub fn latest_news(myth: Myth, narrator: Narrator) -> Paragraph? {
   claim before customs.custom(need, thing) { myth.used.get(Int(need)) == thing }
+
+  if known_grudges(myth, false).last() is some(grudge) {
+    return narrator.tell(try offering_line(myth, grudge))
+  }
 
   if myth.used.last() is some(used) {
     return narrator.tell(customs.custom(Need.all[myth.used.size - 1], used))
@@ -165,10 +187,7 @@ pub fn latest_news(myth: Myth, narrator: Narrator) -> Paragraph? {
 }
 
 // Gives "the [sun], the [bees] and the [salt]".
-fn listed(things: [Thing]) -> Text {
-  names = things.map(thing => "the {slot(thing)}")
-  names[..names.size - 1].join(", ") + " and " + names[names.size - 1]
-}
+fn listed(things: [Thing]) -> Text { joined(things.map(thing => "the {slot(thing)}")) }
 
 fn capitalized(words: Str) -> Text { words[..1].upper_ascii() + words[1..] }
 

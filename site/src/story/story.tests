@@ -101,7 +101,7 @@ fn expect_closest(paragraph: Paragraph, kept: [Thing]) {
 
 test "every made-up name comes from the two things that shared most with it at that moment" (
   seed: u32,
-  picks: [u8; 18],
+  picks: [u8; 21],
 ) {
   myth = myth_after(seed, picks)
   (kept, verses) = (myth.sea.kept, story_of(myth).verses)
@@ -114,8 +114,9 @@ test "every made-up name comes from the two things that shared most with it at t
     expect_closest(spans[naming..], kept[..turn + 1])
   }
 
-  for verse in verses[13..] {
-    for paragraph in verse.paragraphs { expect_closest(paragraph, kept) }
+  for index, verse in verses[13..] {
+    // A grudge's verse begins with a name from an earlier turn, which grudges.tests looks at.
+    for paragraph in verse.paragraphs[Int(index is 5..=7)..] { expect_closest(paragraph, kept) }
   }
 }
 
