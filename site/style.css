@@ -68,11 +68,15 @@ body { background: var(--night); color: var(--ink) }
 
 .pause { display: flex; align-items: center; justify-content: center; gap: 1rem 2rem }
 .news { flex: 0 1 36rem; font-size: 1.15rem; line-height: 1.45 }
+.news.long .passage { font-size: 1rem; line-height: 1.4 }
 .onward { display: grid; flex: none; gap: 0.4rem; text-align: center }
 .onward small { color: var(--faded) }
 .onward .primary { height: auto; min-width: 11rem; padding: 0.75rem 1.4rem; border-radius: 2rem; font-size: 1.15rem }
 .keepsakes { display: grid; flex: none; gap: 0.35rem; outline: none }
 .keepsakes button { justify-content: start; border-radius: 2rem }
+.ending { display: flex; flex: none; gap: 0.6rem }
+.stir { flex-direction: column; width: 7rem; height: auto; padding: 0.5rem; border-radius: 1.1rem; background: var(--night); color: var(--paper); line-height: 1.2; white-space: normal }
+.stir:hover { color: var(--gold) }
 
 .choice { display: grid; gap: 0.5rem; outline: none }
 .choice h2 { margin: 0; font-size: 1.05rem; font-weight: 400; text-align: center }
@@ -108,6 +112,13 @@ body { background: var(--night); color: var(--ink) }
 .tiles { display: flex; flex-wrap: wrap; justify-content: center; gap: 0.3rem }
 .tile { display: grid; flex: 1 1 3.4rem; max-width: 5.5rem; justify-items: center; gap: 0.1rem; padding: 0.35rem 0.1rem 0.2rem; font-size: 0.8rem }
 .tile .figure { width: 2.6rem }
+
+.grudge { grid-template-columns: minmax(16rem, 19rem) minmax(0, 33rem); align-items: center; justify-content: center; column-gap: 0.7rem }
+.grudge h2 { grid-column: 1 / -1 }
+.jealous { display: grid; grid-template-columns: 3.8rem minmax(0, 1fr); gap: 0.1rem 0.7rem; padding: 0.5rem 0.7rem; border-radius: 0.7rem; background: #dde8f1; line-height: 1.15 }
+.jealous .figure { grid-row: span 2; align-self: center }
+.jealous .coined { align-self: end; font-size: 1.15rem }
+.jealous small { color: var(--ink); font-size: 0.82rem }
 
 .book {
   grid-area: book;
@@ -184,6 +195,8 @@ body { background: var(--night); color: var(--ink) }
   .pause { flex-direction: column; gap: 0.7rem }
   .news { flex: none; font-size: 1.02rem; text-align: center }
   .keepsakes { display: flex; flex-wrap: wrap; justify-content: center }
+  .ending { flex-direction: column; align-items: center }
+  .stir { flex-direction: row; width: auto; padding-inline: 1rem; border-radius: 2rem }
 
   .cards { gap: 0.4rem }
   .offer { grid-template: auto auto 1fr / minmax(0, 1fr); justify-items: center; gap: 0.25rem; padding: 0.5rem 0.25rem; text-align: center }
@@ -191,6 +204,8 @@ body { background: var(--night); color: var(--ink) }
   .offer .coined { font-size: 1rem }
   .tiles { display: grid; grid-template-columns: repeat(4, minmax(0, 5.5rem)) }
   .tile .figure { width: 2rem }
+  .grudge { grid-template-columns: minmax(0, 22rem) }
+  .grudge .tiles { grid-template-columns: repeat(3, minmax(0, 5.5rem)) }
 }
 
 @media (prefers-reduced-motion: reduce) {

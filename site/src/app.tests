@@ -330,7 +330,11 @@ test "a yes sinks a myth whose last choice couldn't be saved" {
 }
 
 test "every kind of screen fits a phone, with its controls in sight" {
-  for code in ["2-", "6-kjmrwlftz8g2", "3-bw4l78eqghsxwg74lq"] {
+  set_time_limit(2m)
+  for code in [
+    "2-", "6-kjmrwlftz8g2", "3-bw4l78eqghsxwg74lq", "3-bw4l78eqghsxwg74lqh",
+    "3-bw4l78eqghsxwg74lqhsb",
+  ] {
     tab = open_myth(code)
     tab.resize(360, 740)
     if tab.count(css(".onward")) > 0 { go_on(tab) }

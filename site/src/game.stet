@@ -2,6 +2,7 @@
 import router
 import storage
 import ./phases { Phase, churning_time, glancing_time, rising_time, settling_time }
+import ./rules/grudges { known_grudges }
 import ./rules/myth { Myth, from_code }
 import ./rules/saving { save_choice, save_new_sea }
 import ./rules/things { Thing }
@@ -29,19 +30,20 @@ pub live myth = @visited else from_code(@saved.value) else Myth(@first_seed)
 pub live gods = gods_of(@myth.seed)
 pub live narrator = Narrator(@myth.sea, @gods)
 pub live story = story_of(@myth, is_asking: @phase == :asking)
+pub live grudges = known_grudges(@myth, @phase == :asking)
 
 fn finished_myth(code: Str) -> Myth? {
   found = try from_code(code)
   if found.is_finished() { found } else { none }
 }
 
-// Brings on the next choice.
+// Brings on the next choice. A visitor has none to make.
 pub fn go_on() {
-  if @phase != :resting { return }
+  if @phase != :resting or @is_visiting { return }
   match @myth.step() {
     :churning(_) => @phase = :churning
-    :living(_) => @phase = :asking
-    :appeasing(_) | :ended => {}
+    :living(_) | :appeasing(_) => @phase = :asking
+    :ended => {}
   }
 }
 
@@ -52,7 +54,7 @@ pub fn finish_churning() {
   if @can_churn { @phase = :asking }
 }
 
-pub live can_choose = @phase == :asking and @are_options_at_rest
+pub live can_choose = @phase == :asking and @are_options_at_rest and not @is_visiting
 
 // The options appear under the pointer. So a click chooses nothing if it comes before they can be
 // seen, or if it's from someone who just keeps on clicking.

@@ -22,6 +22,12 @@ pub fn go_on(tab: BrowserTab) {
   wait(2200ms)
 }
 
+// The same, for the first of the grudges.
+pub fn stir(tab: BrowserTab) {
+  tab.click("Something stirs below")
+  wait(500ms)
+}
+
 // Goes on to the next choice, and takes the option at this place, counting from 1.
 pub fn take_turn(tab: BrowserTab, place: Int) {
   go_on(tab)

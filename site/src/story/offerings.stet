@@ -3,6 +3,11 @@ import ../rules/grudges { Outcome }
 import ../rules/needs { Craft }
 import ../rules/things { Feature, Thing }
 import ./narrator { joined, slot }
+import ./troubles { folk_and_event }
+
+pub fn question(craft: Craft) -> Text {
+  "What will the {folk_and_event(craft).0} offer? Like is soothed by like."
+}
 
 pub fn verdict(jealous: Thing, offering: Thing, outcome: Outcome) -> Text {
   shared = jealous.features.filter(feature => offering.has(feature))

@@ -23,7 +23,7 @@ pub table complaint(craft: Craft) -> Str {
   :travel   => "“I have only ever been down,” it said."
 }
 
-table folk_and_event(craft: Craft) -> (Str, Str) {
+pub table folk_and_event(craft: Craft) -> (Str, Str) {
   :cooking  => ("cooks", "supper")
   :courting => ("lovers", "wedding")
   :travel   => ("travelers", "journey")

@@ -1,9 +1,12 @@
 // The controls under the picture.
+import icons { Icon }
 import ../game
+import ../rules/grudges { jealous_things }
 import ../rules/myth { Step }
-import ../rules/needs { Need }
 import ../rules/sea { turn_count }
+import ../rules/things { Thing }
 import ../story/customs
+import ../story/offerings
 import ../story/story { latest_news }
 import ./figure { Figure }
 import ./keepsakes { Keepsakes }
@@ -13,7 +16,11 @@ pub view Dock() {
   <div class="dock">
     match (game.phase, game.myth.step()) {
       (:asking, :churning(_)) => <Offer/>
-      (:asking, :living(need)) => <Question need={need}/>
+      (:asking, :living(need)) => <Question question={customs.question(need)}/>
+      (:asking, :appeasing(craft)) => <Question
+        question={offerings.question(craft)}
+        jealous={jealous_things(game.myth)[Int(craft)]}
+      />
       else => <Pause/>
     }
   </div>
@@ -40,9 +47,24 @@ view Offer() {
   </div>
 }
 
-view Question(need: Need) {
-  <div class="choice" role="group" aria-labelledby="question" tabindex="-1" autofocus>
-    <h2 id="question">{customs.question(need)}</h2>
+view Question(question: Str, jealous: Thing? = none) {
+  <div
+    class="choice"
+    class.grudge={jealous is not none}
+    role="group"
+    aria-labelledby="question"
+    aria-describedby={if jealous is not none { "jealous" }}
+    tabindex="-1"
+    autofocus
+  >
+    <h2 id="question">{question}</h2>
+    if jealous is some(thing) {
+      <div class="jealous" id="jealous">
+        <Figure thing={thing}/>
+        <i class="coined">"the {game.narrator.name(thing)}"</i>
+        <small>{thing.features.map(feature => feature.name).join(", ")}</small>
+      </div>
+    }
     <div class="tiles">
       for thing in game.myth.options() key thing {
         <button class="plain tile" on.click={game.choose(thing, event)}>
@@ -60,7 +82,7 @@ view Pause() {
   live is_ready = game.phase == :resting
 
   <div class="pause">
-    <div class="news" id="news">
+    <div class="news" class.long={not game.myth.offerings.is_empty()} id="news">
       if game.is_visiting {
         <p>
           "Someone churned this world, keeping twelve things and letting the rest sink. "
@@ -76,7 +98,15 @@ view Pause() {
       }
     </div>
     if game.myth.is_finished() {
-      <Keepsakes/>
+      <div class="ending">
+        <Keepsakes/>
+        if game.myth.step() is :appeasing(_) and not game.is_visiting {
+          <button class="stir" aria-disabled={not @is_ready} on.click={game.go_on()}>
+            <Icon name={icons.waves}/>
+            "Something stirs below"
+          </button>
+        }
+      </div>
     } else {
       <div class="onward">
         <button

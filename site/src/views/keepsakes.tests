@@ -43,7 +43,7 @@ test "a link opens with no offerings or with three that could have been made" {
     tab.visit("/?myth=4242-5bc6hgy8v1325231v8{letters}")
     is_whole = letters is "" | "6hb"
     expect (letters, hoard(tab).size) == (letters, if is_whole { 12 } else { 1 })
-    expect tab.is_visible("Copy a link") == is_whole
+    expect tab.is_visible("Copy a link") == is_whole and not tab.is_visible("Something stirs below")
     expect tab.is_visible("That link doesn't hold a whole myth, so here is your own sea.")
       != is_whole
   }

@@ -5,10 +5,11 @@ import ../playing { on_canvas, open_myth, saved_code }
 with test_tabs
 
 // Each control's myth, and how long it takes to appear and then to come to rest.
-table Control | code: Str        | appears_after: Duration | rests_after: Duration {
-  card        | "2-"             | 1400ms                  | 750ms
-  bubble      | "2-"             | 1400ms                  | 750ms
-  tile        | "7-ivn39rguoe5a" | 0ms                     | 400ms
+table Control | code: Str                  | appears_after: Duration | rests_after: Duration {
+  card        | "2-"                       | 1400ms                  | 750ms
+  bubble      | "2-"                       | 1400ms                  | 750ms
+  tile        | "7-ivn39rguoe5a"           | 0ms                     | 400ms
+  offering    | "4242-5bc6hgy8v1325231v86" | 0ms                     | 400ms
 }
 
 fn open_as_it_appears(control: Control) -> BrowserTab {
@@ -31,7 +32,7 @@ fn click(tab: BrowserTab) {
 }
 
 test "no control takes a click until it has come to rest, and then it does" {
-  control = each(Control.card, Control.bubble, Control.tile)
+  control = each(Control.card, Control.bubble, Control.tile, Control.offering)
   tab = open_as_it_appears(control)
   point_at(tab, control)
   for _ in 0..3 {
@@ -48,7 +49,7 @@ test "no control takes a click until it has come to rest, and then it does" {
 
 // A page test can't give a count to a click on the canvas.
 test "no button takes a later click in a row, however long it has been there" {
-  control = each(Control.card, Control.tile)
+  control = each(Control.card, Control.tile, Control.offering)
   tab = open_as_it_appears(control)
   for count in ["2", "3", "9"] {
     wait(500ms)
@@ -71,7 +72,7 @@ test "a grab at the rope doesn't keep the bubble that rises under it" {
 
 // The claim about who may choose would let the cards or the tiles do it on a timer.
 test "a choice that's left alone is never made" {
-  control = each(Control.card, Control.tile)
+  control = each(Control.card, Control.tile, Control.offering)
   tab = open_as_it_appears(control)
   tab.hide()
   wait(24h)

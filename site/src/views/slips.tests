@@ -1,6 +1,6 @@
 // Reads all that the page has to say, in search of the name of a thing that hasn't been kept.
 import test_tabs { BrowserTab, css, role, wait }
-import ../playing { go_on, offered, open_myth, saved_code }
+import ../playing { go_on, offered, open_myth, saved_code, stir }
 import ../rules/myth { myth_after }
 import ../rules/things { Thing }
 import ../story/giveaways { named_in }
@@ -41,6 +41,23 @@ test "at every step of many myths, the Story and the Words name only what was ke
     }
 
     // Neither reading nor churning is a choice.
+    expect saved_code(tab) == myth.code()
+    tab.close()
+  }
+}
+
+test "through the grudges too, the Story and the Words name only what was kept" {
+  set_time_limit(3m)
+  for step in 18..=21 {
+    myth = myth_after(u32(200 + step), List.filled_by(step, turn => u8(turn * 5 + step)))
+    tab = open_myth(myth.code())
+    expect_both_tabs_name_exactly(tab, myth.sea.kept)
+    if step < 21 {
+      if step == 18 { stir(tab) } else { go_on(tab) }
+      expect tab.count(css(".choice button")) == 24 - step
+      expect_both_tabs_name_exactly(tab, myth.sea.kept)
+    }
+
     expect saved_code(tab) == myth.code()
     tab.close()
   }
