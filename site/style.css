@@ -164,6 +164,10 @@ body { background: var(--night); color: var(--ink) }
 .known .figure { width: 2.6rem }
 .lost li { margin: 0; padding: 0.6rem 0; border-top: 1px solid var(--rule) }
 .lost .figure { filter: grayscale(0.85); opacity: 0.7 }
+.mark { margin: 0.4rem 0 0; padding: 0.3rem 0.7rem; border-radius: 0.5rem; background: var(--night); color: var(--paper); font-size: 0.9rem }
+.outcome-peace { color: var(--gold) }
+.outcome-truce { color: #aed3e6 }
+.outcome-feud { color: #f2a08e }
 .aside { color: var(--faded); font-style: italic; text-align: center }
 
 @keyframes appear { from { opacity: 0 } }

@@ -1,5 +1,5 @@
-import test_tabs { css, open_tab, wait }
-import ../playing { go_on, open_myth, take_turn }
+import test_tabs { BrowserTab, css, open_tab, wait }
+import ../playing { go_on, open_myth, stir, take_turn }
 
 with test_tabs
 
@@ -42,6 +42,31 @@ test "the glossary doesn't give the fish the name that the birds sank under" {
   tab.click("Words")
   expect tab.texts(css(".lost .coined")).filter(name => name.ends_with("rain whales"))
     == ["shining rain whales"]
+}
+
+fn marked(tab: BrowserTab) -> List<Text> { tab.texts(css(".lost li:has(.mark) .coined")) }
+
+test "the glossary marks a jealous thing once its verse is told" {
+  tab = open_myth("4242-5bc6hgy8v1325231v8")
+  tab.click("Words")
+  expect marked(tab).is_empty()
+  stir(tab)
+  expect marked(tab) == ["frog tigers"]
+  expect tab.texts(css(".mark")) == ["A grudge against their cooking."]
+  tab.click("fish")
+  expect marked(tab) == ["frog tigers"] and tab.texts(css(".mark b")) == ["feud"]
+}
+
+test "the glossary says what came of each grudge, and still has what was offered" {
+  tab = open_tab("/?myth=4242-5bc6hgy8v1325231v86hb")
+  tab.click("Words")
+  expect marked(tab) == ["bee fish", "moth mushrooms", "frog tigers"]
+  expect tab.texts(css(".mark")) == [
+    "A grudge against their courting. Offering the lightning made a truce.",
+    "A grudge against their travel. Offering the fish made a feud.",
+    "A grudge against their cooking. Offering the tigers made a peace.",
+  ]
+  expect tab.count(css(".known li")) == 19 and tab.count(css(".lost li")) == 24
 }
 
 test "someone who turns to the book after a choice isn't pulled back" {
