@@ -18,6 +18,10 @@ pub table Pigment | css: Literal {
   leaf            | "#93bd5c"
   brown           | "#935b34"
   slate           | "#7d83a0"
+  murk            | "#a4a6b8"
+  straw           | "#f7d178"
+  shallows        | "#c6dfe9"
+  coral           | "#e47d69"
 }
 
 pub const outline_width = 1.8

@@ -1,6 +1,6 @@
 // Draws sketches on a canvas.
 import browser
-import ../art/marks { Mark, Sketch, outline_width }
+import ../art/marks { Mark, Pigment, Sketch, outline_width }
 import ../art/sketches { sketch_of }
 import ../rules/things { Thing }
 import ./geometry { Pose }
@@ -39,6 +39,21 @@ pub fn Brush.stamp(self, thing: Thing, pose: Pose) {
       @make_mark(mark, path, if mark.fill is none { mark.width } else { outline })
     }
   })
+}
+
+// Draws a thing as it looks from above the water, with its lines but none of its colors.
+pub fn Brush.stamp_shadow(self, thing: Thing, pose: Pose) {
+  @at(pose, () => {
+    @pen.translate(-50, -50)
+    for (mark, path) in @figures[Int(thing)] {
+      shaded = Mark { ..mark, fill: mark.fill.map(shade), stroke: mark.stroke.map(shade) }
+      @make_mark(shaded, path, mark.width)
+    }
+  })
+}
+
+fn shade(pigment: Pigment) -> Pigment {
+  if pigment == :ink { :ink } else { :night }
 }
 
 fn Brush.make_mark(self, mark: Mark, path: Path2D, width: F64) {

@@ -4,6 +4,7 @@ import ../rules/things { Thing }
 import ./brush { Brush }
 import ./bubbles { paint_bubbles }
 import ./churn { paint_churning }
+import ./depths { paint_depths }
 import ./flock { flock_figures }
 import ./geometry { Frame, Pose, frame_for, horizon }
 import ./homes { Layer, layer_of, poses_of }
@@ -15,6 +16,7 @@ import ./waves { Swell, paint_waves }
 
 const boats_waterline = 640.0
 const gods_waterline = 760.0
+const depths_waterline = 815.0
 
 pub fn paint(brush: Brush, scene: Scene) {
   frame = prepare(brush.pen)
@@ -32,7 +34,9 @@ pub fn paint(brush: Brush, scene: Scene) {
   paint_waves(brush, swell, boats_waterline, gods_waterline)
   if scene.sleep < 0.5 { paint_churning(brush, scene) } else { paint_village(brush, scene) }
   paint_bubbles(brush, scene, frame)
-  paint_waves(brush, swell, gods_waterline, frame.bottom + 60.0)
+  paint_waves(brush, swell, gods_waterline, depths_waterline)
+  paint_depths(brush, scene)
+  paint_waves(brush, swell, depths_waterline, frame.bottom + 60.0)
 }
 
 // Sets the pen to draw in the picture's units.

@@ -1,5 +1,6 @@
 // What the picture shows at one instant: the myth, and how far each slow change has got.
 import ../phases { Phase, settling_time }
+import ../rules/grudges { Grudge, known_grudges }
 import ../rules/myth { Myth }
 import ../rules/needs { Need }
 import ../rules/sea { turn_count }
@@ -57,6 +58,8 @@ fn needs_reached(myth: Myth, phase: Phase) -> Int {
 // Whether this need has been met, or is being asked about.
 pub fn Scene.has_reached(self, need: Need) -> Bool { Int(need) < needs_reached(@myth, @phase) }
 
+pub fn Scene.grudges(self) -> List<Grudge> { known_grudges(@myth, @phase == :asking) }
+
 // Moves on by `elapsed` seconds, toward the state that the game is now in.
 pub fn Scene.advance(edit self, myth: Myth, phase: Phase, hand: Hand, elapsed: F64) {
   if myth.seed != @myth.seed { @gods = gods_of(myth.seed) }
@@ -90,4 +93,9 @@ pub fn Scene.presence(self, thing: Thing) -> F64 {
   if not @myth.sea.has(thing) { return 0.0 }
   is_newest = @myth.used.is_empty() and @myth.sea.kept.last() == thing
   if is_newest { ease((@settled() - 0.55) / 0.4) } else { 1.0 }
+}
+
+// How far a thing that was used or offered has come to its place, from 0 to 1.
+pub fn Scene.arrival(self, thing: Thing) -> F64 {
+  if @myth.choices().last() == thing { ease(3.0 * @settled()) } else { 1.0 }
 }

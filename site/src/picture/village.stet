@@ -10,8 +10,8 @@ import ./brush { Brush }
 import ./geometry { Pose, ease, middle }
 import ./scene { Scene }
 
-const hearth_x = 205.0
-const tryst_x = 995.0
+pub const hearth_x = 205.0
+pub const tryst_x = 995.0
 const ground = 678.0
 
 pub fn paint_village(brush: Brush, scene: Scene) {
@@ -84,12 +84,16 @@ fn paint_thought(brush: Brush, scene: Scene, need: Need, x: F64, y: F64) {
 // The thing that met a need, or a dotted ring while the need is waiting.
 fn paint_use(brush: Brush, scene: Scene, need: Need, pose: Pose) {
   if scene.myth.used_for(need) is some(thing) {
-    arrived = if scene.myth.used.last() == thing { ease(3.0 * scene.settled()) } else { 1.0 }
+    arrived = scene.arrival(thing)
     brush.stamp(thing, Pose { ..pose, size: pose.size * (2.0 - arrived), opacity: arrived })
   } else if scene.has_reached(need) {
-    brush.at(Pose { ..pose, angle: scene.seconds * 0.5 }, () => {
-      brush.pen.set_line_dash([9, 13])
-      brush.draw(line(:vermilion, 5.0, circle(0, 0, 42)))
-    })
+    paint_vacancy(brush, scene, pose)
   }
+}
+
+pub fn paint_vacancy(brush: Brush, scene: Scene, pose: Pose) {
+  brush.at(Pose { ..pose, angle: scene.seconds * 0.5 }, () => {
+    brush.pen.set_line_dash([9, 13])
+    brush.draw(line(:vermilion, 5.0, circle(0, 0, 42)))
+  })
 }

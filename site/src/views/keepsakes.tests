@@ -67,3 +67,19 @@ test "the picture is saved under the story's title" {
   // A PNG's width and height are in its header.
   expect picture.body.be32(16) == 2400 and picture.body.be32(20) == 1600
 }
+
+fn saved_picture(code: Str) -> List<u8> {
+  tab = open_myth(code)
+  count = tab.downloads().size  // These are the whole browser's.
+  tab.click("Save the picture")
+  expect becomes_true(10s, () => tab.downloads().size > count)
+  picture = tab.downloads()[count].body
+  tab.close()
+  picture
+}
+
+test "the saved picture has the offerings in it" {
+  set_time_limit(2m)
+  pictures = ["hsb", "hsb", "hbs", ""].map(letters => saved_picture("{finished}{letters}"))
+  expect pictures[0] == pictures[1] and Set.of(pictures).size == 3
+}

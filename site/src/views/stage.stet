@@ -27,7 +27,12 @@ pub view Stage() {
 fn description() -> Text {
   names = game.myth.sea.kept.map(thing => game.narrator.name(thing))
   if names.is_empty() { return "Two gods in a white sea" }
-  "A world in a white sea, with {names.join(", ")}"
+  below = game.grudges.map(grudge => {
+    state = grudge.outcome().map(outcome => outcome.name) else "grudge"
+    ". Beneath the waves, a {state} with the {game.narrator.name(grudge.thing)}"
+  })
+
+  "A world in a white sea, with {names.join(", ")}{below.join("")}"
 }
 
 fn animate(canvas: HTMLCanvasElement) {

@@ -1,5 +1,5 @@
 import test_tabs { BrowserTab, css, wait }
-import ../playing { color_at, open_myth }
+import ../playing { color_at, go_on, open_myth, stir }
 
 with test_tabs
 
@@ -57,3 +57,62 @@ test "the sun brings daylight, and the moon doesn't" {
 }
 
 fn is_daylight(tab: BrowserTab) -> Bool { tab.color_at(css("canvas"), 4.0, 4.0).b > 120 }
+
+const needs_met = "4242-5bc6hgy8v1325231v8"
+
+// What shows at a point in or near a jealous thing's wave.
+fn water_at(tab: BrowserTab, x: F64, y: F64) -> Str {
+  match color_at(tab, x, y) {
+    "#a4a6b8" => "grudge"
+    "#f7d178" => "peace"
+    "#c6dfe9" => "truce"
+    "#e47d69" => "feud"
+    "#343c78" => "shadow"
+    else => ""
+  }
+}
+
+// The waves below the cooks, the lovers and the traveler.
+fn waters(tab: BrowserTab) -> List<Text> {
+  [205.0, 1035.0, 770.0].map(x => Text(water_at(tab, x - 14.0, 738.0)))
+}
+
+test "a jealous thing is drawn once its verse is told, and then with its offering" {
+  set_time_limit(2m)
+  tab = open_still(needs_met)
+  expect waters(tab) == ["", "", ""]
+  stir(tab)
+  wait(1s)
+  expect waters(tab) == ["grudge", "", ""] and water_at(tab, 156.0, 779.0) == "shadow"
+  expect tab.name_of(css("canvas"))
+    .ends_with("bees. Beneath the waves, a grudge with the frog tigers")
+
+  tab.click("sun")
+  wait(2s)
+
+  // The sun's forehead.
+  expect waters(tab) == ["truce", "", ""] and color_at(tab, 257.0, 758.0) == gold
+  go_on(tab)
+  expect waters(tab) == ["truce", "grudge", ""]
+}
+
+test "a peace, a truce and a feud each have their own water, below their own people" {
+  tab = open_still("{needs_met}6hb")
+  expect waters(tab) == ["peace", "truce", "feud"]
+  expect tab.name_of(css("canvas")).ends_with("a feud with the moth mushrooms")
+  expect waters(open_still("16642-coqf7hgp0wiafqaihwpgo")) == ["feud", "peace", "feud"]
+}
+
+// These points are along the foot of all that the people use, and down the right of the mount.
+fn edges_of_customs(tab: BrowserTab) -> List<Text> {
+  List.filled_by(14, step => color_at(tab, 120.0 + 13.0 * F64(step), 684.0))
+    + List.filled_by(14, step => color_at(tab, 910.0 + 13.0 * F64(step), 684.0))
+    + List.filled_by(14, step => color_at(tab, 692.0 + 4.0 * F64(step), 703.0))
+    + List.filled_by(8, step => color_at(tab, 642.0, 700.0 + 7.0 * F64(step)))
+}
+
+test "not even three feuds hide the customs" {
+  set_time_limit(2m)
+  before = edges_of_customs(open_still("8-ohejwmug0s53ohejwm"))
+  expect edges_of_customs(open_still("8-ohejwmug0s53ohejwmsug")) == before
+}
