@@ -102,6 +102,9 @@ pub fn Myth.choose(edit self, thing: Thing) -> Bool {
   claim if result { @choices() == old @choices() + [thing] } else { identical(self, old self) }
   claim every gone in old @sea.sunk { @sea.sunk.has(gone) }
 
+  // What's used or offered still exists, and what has sunk can't be bought back.
+  claim if old @sea.kept.size == 12 { @sea == old @sea }
+
   if not @options().has(thing) { return false }
   if @step() is :churning(_) { return @sea.keep(thing) }
   if @are_needs_met() { @offerings.push(thing) } else { @used.push(thing) }

@@ -181,3 +181,9 @@ pub proof fn choices_settle_a_sea(a: Sea, b: Sea) {
   require a.after_turns(0) == b.after_turns(0), a.kept == b.kept
   claim a == b
 }
+
+// So there are always enough things to bear the grudges.
+pub proof fn three_different_things_sank(sea: Sea) {
+  require sea.kept.size == 12
+  claim sea.sunk[0] != sea.sunk[1] and sea.sunk[0] != sea.sunk[2] and sea.sunk[1] != sea.sunk[2]
+}

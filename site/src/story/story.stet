@@ -40,6 +40,24 @@ pub fn story_of(myth: Myth, is_asking: Bool = false) -> Story {
     narrator.lexicon.sea == myth.sea and myth.sea.kept.size == 12
   }
 
+  // A jealous thing is spoken of as it was when it rose and as it is now, and exists in neither
+  // sea.
+  claim before grudge_verse(earlier, narrator, told, grudge) {
+    told == myth
+      and known_grudges(myth, is_asking).has(grudge)
+      and is_at(earlier, myth, earlier.lexicon.sea.kept.size)
+      and earlier.lexicon.sea.offer().has(grudge.thing)
+      and narrator.lexicon.sea == myth.sea
+      and not earlier.lexicon.sea.has(grudge.thing)
+      and not narrator.lexicon.sea.has(grudge.thing)
+  }
+
+  claim before closing_verse(narrator, grudges) {
+    narrator.lexicon.sea == myth.sea
+      and grudges == known_grudges(myth, is_asking)
+      and myth.offerings.size == 3
+  }
+
   gods = gods_of(myth.seed)
   var sea = Sea(myth.seed), narrator = Narrator(sea, gods)
   var verses: List<Verse> = [prologue(narrator, gods)]
@@ -159,6 +177,14 @@ fn grudge_verse(earlier: Narrator, narrator: Narrator, myth: Myth, grudge: Grudg
 }
 
 fn offering_line(myth: Myth, grudge: Grudge) -> Text? {
+  claim before offerings.verdict(jealous, offered, told) {
+    jealous == grudge.thing and grudge.offering == offered and grudge.outcome() == told
+  }
+
+  claim before offerings.legacy(craft, told, offered, _) {
+    craft == grudge.craft and grudge.offering == offered and grudge.outcome() == told
+  }
+
   offering = try grudge.offering
   outcome = try grudge.outcome()
   legacy = offerings.legacy(grudge.craft, outcome, offering, things_for(myth, grudge.craft))
