@@ -10,6 +10,7 @@ and have to cook, court and travel with your twelve things.
   for, point at it, tap it, or Tab to the story and press ← or →. **Words** lists what exists, and
   what each sunk thing is called now.
 - Your myth is saved in the browser. At the end you can copy a link or the story, or save the picture.
+- If you wish to go on from there, press **Something stirs below**. What sank bears a grudge.
 
 It's written in Stet, whose pages are experimental, and it has been tried only in Chromium.
 
@@ -115,10 +116,28 @@ said before it sank stays as it was said.
 - Only tested: the words of the customs, and that none brings in another creatable thing.
 
 **A thing with a grudge stays sunk.** It's never an option, and never gets its true name.
+- Proved: each jealous thing has sunk, doesn't exist and isn't an option. No offering changes the
+  sea, or who bears the grudges.
+- Proved: its verse is given the sea from which it rose and the sea as it is now, and it exists in
+  neither.
+- Only tested: that each of its two names is said and explained from the right one of those, and that
+  no line of the script, and nothing on the page, gives its true name.
 
 **Every myth has three different grudges, and each ends as the shared features say.**
+- Proved: once the needs are met there are always three different jealous things, and each is the one
+  that the scores and the rule for ties pick out.
+- Proved: each grudge goes with the offering that was made for its craft, three shared features or
+  more make a peace, two a truce and fewer a feud, and that's the outcome that its lines are given.
+- Only tested: the words of those lines, the features that they list, which closing verse is told,
+  what Words and the picture show, and that neither shows a grudge or an outcome early.
 
 **Only what was kept is offered up, and nothing serves twice.**
+- Proved: the people may offer anything that was kept and hasn't served for a need or an offering,
+  and nothing else. There's always something to offer, and never a fourth offering. That's true of a
+  myth that's read from an edited link too.
+- Proved: a myth counts as finished after 18 choices or 21, and at no other time.
+- Only tested: that the keepsakes and links go by that, that a visitor can't go on, and that a myth
+  with no offerings has the very story that it had before there were grudges.
 
 That a line of the script has no broken slot is checked each time it's told. The tests tell them all.
 
@@ -138,6 +157,12 @@ Nothing about the picture is proved. Tests read back a few of its pixels.
 - **New sea** starts another myth, in which everything can rise again and every name is free. It asks
   first, unless nothing has been chosen yet in any tab. If another tab chooses while the question is
   open, a yes sinks nothing, and a notice says why.
+- **Something stirs below** isn't a choice, and isn't saved. The keepsakes go while its question
+  shows, and a reload before the first offering brings them back.
+- A jealous thing's name is explained like any other, by the two things most like it and the features
+  that they share. If one of those can be offered, that's a clue for whoever looks.
+- In the picture a peace is a gold, frilled wave with a heart, a truce is a smooth blue one with a
+  boundary post, and a feud is a red, jagged one with a crack.
 - An open explanation closes if the myth changes under it, as it may by a link or in another tab.
 
 ## The code
