@@ -6,6 +6,7 @@ geese becomes a school of sky fish, and that's what is drawn crossing the sky. T
 and have to cook, court and travel with your twelve things.
 
 - Drag the rope to and fro, or press **Churn the sea**. Then pick a bubble or its card.
+- Until you've kept something, **Name the gods** lets you call them what you like.
 - In the story, red words are true names and blue ones are made up. To see what a blue one stands
   for, point at it, tap it, or Tab to the story and press ← or →. **Words** lists what exists, and
   what each sunk thing is called now.
@@ -19,6 +20,14 @@ It's written in Stet, whose pages are experimental, and it has been tried only i
     stet test --thorough --scripts    # needs Chromium, and Python for the script in test/
     stet release                      # writes the site to site/dist
 
+## An open question
+
+**May a god be called Pearl, or Moon?** The ticket for naming the gods allows any word of 2 to 12
+letters, but the narrator would then say "Moon" in the first verse, and the brief says that it never
+names a creatable thing before that's kept. The brief's rule wins, so the form refuses the narrator's
+own nouns for the 36 things, single or plural, and Goose and Geese. That turns away some real
+people's names. Words that only hint at a thing, such as Sunny, Luna, Robin or Snake, are allowed.
+
 ## Settled limits
 
 1. **Only the name on a thing's card sinks with it.** Its later names stay free, since keeping them
@@ -28,10 +37,27 @@ It's written in Stet, whose pages are experimental, and it has been tried only i
    the next save that works has every choice. A reload before then offers again what sank.
 3. **Any tab may choose.** Browsers have no lock on this storage, so if two tabs choose within a few
    milliseconds, one choice is lost and both tabs then show the other.
-4. **The first sea isn't saved until something is chosen.** A reload on the first turn brings other
-   gods and another offer, as **New sea** would.
+4. **The first sea isn't saved until something is chosen, or its gods are named.** A reload before
+   then brings other gods and another offer, as **New sea** would.
 5. **A saved myth that can't be read isn't kept aside.** The next save replaces it unasked. Only an
    edit by hand, or a later version of the page, could leave one.
+
+## Naming the gods
+
+Until the first thing is kept, your own myth has a button beside **New sea**, **Name the gods**. It
+opens a form with the two present names, the left god's first.
+
+- **A name** is one word of 2 to 12 letters from A to Z, and isn't a creatable thing's (see above).
+  Spaces around it are dropped, and it's written with a capital first and the rest small. The two
+  must differ. If one won't do, the form stays open and says which and why, and neither changes.
+- **Only the names change.** Each god keeps the same look and description, and the myth is offered,
+  told and drawn as it would have been.
+- **They're saved at once,** with their sea, and are fixed once something is kept. If another tab
+  changes the myth while the form is open, the form renames nobody, and a notice says why.
+- **They travel in the link,** after the sea's number, as in `4242.Tiamat.Apsu-5bc6hgy8v1325231v8`.
+  A link whose names the form couldn't have given is refused. A visitor can't change them.
+- **Gods who have their two invented names** count as never renamed, and their link has no names.
+- **New sea** brings invented names again, and doesn't ask if names are all that would be lost.
 
 ## What sank bears a grudge
 
