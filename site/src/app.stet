@@ -14,6 +14,7 @@ const config = site.Config { base: "./" }
 
 // Nothing can look up a thing's words in some other sea than its narrator's.
 claim never uses words.words_for except [words.Lexicon.say]
+claim never uses words.true_words except [words.words_for, words.names_a_creatable_thing]
 
 // Only a choice or New sea writes the saved myth, each by a rule that looks at what's there.
 claim never uses Storage.set except [game.choose, game.begin_new_sea]

@@ -18,6 +18,19 @@ fn words(one: Str, many: Str, group: Str, moved: Str, sound: Str) -> Words {
 fn words_for(sea: Sea, thing: Thing) -> Words {
   proved require sea.has(thing)
 
+  true_words(thing)
+}
+
+// Whether a word in small letters is a creatable thing's noun. The birds are also called geese.
+pub fn names_a_creatable_thing(word: Str) -> Bool {
+  word is "goose" | "geese"
+    or Thing.all.any(thing => {
+      Words { one, many, .. } = true_words(thing)
+      thing.is_creatable() and (word == one or word == many)
+    })
+}
+
+fn true_words(thing: Thing) -> Words {
   match thing {
     :birds => words("bird", "birds", "an arrow of geese", "flew", "calling")
     :fish => words("fish", "fish", "a school of fish", "swam", "bubbling")

@@ -1,0 +1,36 @@
+// The names that someone may give to the two gods.
+import unicode
+import ./words { names_a_creatable_thing }
+
+// The narrator says these from the first verse on, so neither can be a creatable thing's.
+pub type GodName = Text
+  where 2 <= it.size <= 12
+    and is_capitalized_word(it)
+    and not names_a_creatable_thing(it.lower_ascii())
+
+pub data GodNames { left: GodName, right: GodName } where left != right
+
+pub type Side = left | right
+pub type Fault = not_letters | too_short | too_long | creatable | same
+pub data Refusal { side: Side, fault: Fault }
+
+fn is_capitalized_word(text: Str) -> Bool {
+  text.bytes.first() is some('A'..='Z') and text.bytes[1..].all(byte => byte is 'a'..='z')
+}
+
+// Reads the names as someone typed them, or fails with the first that won't do.
+pub fn read_names(typed_left: Str, typed_right: Str) -> GodNames {
+  left = read_name(typed_left, :left)
+  right = read_name(typed_right, :right)
+  if left == right { fail Refusal { side: :right, fault: :same } }
+  GodNames { left, right }
+}
+
+fn read_name(typed: Str, side: Side) -> GodName {
+  word = unicode.trim(typed).lower_ascii()
+  if not word.bytes.all(byte => byte is 'a'..='z') { fail Refusal { side, fault: :not_letters } }
+  if word.size < 2 { fail Refusal { side, fault: :too_short } }
+  if word.size > 12 { fail Refusal { side, fault: :too_long } }
+  if names_a_creatable_thing(word) { fail Refusal { side, fault: :creatable } }
+  word[..1].upper_ascii() + word[1..]
+}
