@@ -6,7 +6,7 @@ import ./rules/grudges { known_grudges }
 import ./rules/myth { Myth, from_code }
 import ./rules/saving { save_choice, save_new_sea }
 import ./rules/things { Thing }
-import ./story/gods { gods_of }
+import ./story/gods { gods_in }
 import ./story/narrator { Narrator }
 import ./story/story { story_of }
 
@@ -27,7 +27,7 @@ pub live is_visiting = @visited is not none
 pub live has_broken_link = router.query("myth") is not none and not @is_visiting
 
 pub live myth = @visited else from_code(@saved.value) else Myth(@first_seed)
-pub live gods = gods_of(@myth.seed)
+pub live gods = gods_in(@myth)
 pub live narrator = Narrator(@myth.sea, @gods)
 pub live story = story_of(@myth, is_asking: @phase == :asking)
 pub live grudges = known_grudges(@myth, @phase == :asking)

@@ -18,6 +18,12 @@ fn is_capitalized_word(text: Str) -> Bool {
   text.bytes.first() is some('A'..='Z') and text.bytes[1..].all(byte => byte is 'a'..='z')
 }
 
+// Returns none unless both are written just as `read_names` would give them.
+pub fn GodNames.from_written(left: Str, right: Str) -> GodNames? {
+  if left == right { return none }
+  GodNames { left: try GodName.of(left), right: try GodName.of(right) }
+}
+
 // Reads the names as someone typed them, or fails with the first that won't do.
 pub fn read_names(typed_left: Str, typed_right: Str) -> GodNames {
   left = read_name(typed_left, :left)

@@ -1,5 +1,6 @@
 // One whole myth: twelve things kept from a sea, and then six of them put to use. Whoever goes on
 // offers three more to what sank.
+import ./god_names { GodNames }
 import ./needs { Craft, Need }
 import ./sea { Sea, choices_settle_a_sea }
 import ./things { Thing, has_no_repeats }
@@ -9,9 +10,11 @@ part proofs/myth
 pub type Step = churning(turn: Int) | living(Need) | appeasing(Craft) | ended
 
 // `used` has the thing that met each need so far, in the order of the needs, and `offerings`
-// has what was offered for each craft, in the order of the crafts.
+// has what was offered for each craft, in the order of the crafts. `names` is none while the gods
+// have their invented ones.
 pub type Myth {
   pub readonly seed: u32,
+  pub readonly names: GodNames? = none,
   pub readonly sea: Sea,
   pub readonly used: List<Thing> = [],
   pub readonly offerings: List<Thing> = [],
@@ -20,7 +23,7 @@ pub type Myth {
   claim every thing in @used { @sea.kept.has(thing) and not @sea.sunk.has(thing) }
   // Only what was kept is offered up.
   claim every thing in @offerings { @sea.kept.has(thing) and not @sea.sunk.has(thing) }
-  // The seed is that of the sea, so the choices are all that has to be saved beside it.
+  // The seed is that of the sea, so only the names and choices have to be saved beside it.
   claim @sea.after_turns(0) == Sea(@seed)
   // No thing serves twice.
   claim has_no_repeats(@used) and has_no_repeats(@offerings)
@@ -36,11 +39,13 @@ pub type Myth {
       and @used.starts_with(old @used)
       and @offerings.starts_with(old @offerings)
   }
+  // No choice changes the gods' names. Only a myth that's just beginning can be given others.
+  claim every method { @names == old @names }
 
-pub fn Myth.new(seed: u32) -> Myth {
-  claim result.seed == seed and result.choices().is_empty()
+pub fn Myth.new(seed: u32, names: GodNames? = none) -> Myth {
+  claim result.seed == seed and result.names == names and result.choices().is_empty()
 
-  Myth { seed, sea: Sea(seed) }
+  Myth { seed, names, sea: Sea(seed) }
 }
 
 pub fn Myth.step(self) -> Step {
@@ -136,19 +141,24 @@ spec fn spelling(choices: [Thing]) -> [u8] { choices.map(thing => letter_of(thin
 // Only creatable things are ever chosen, and those all have letters.
 spec fn letter_of(thing: Thing) -> u8 { letters.bytes.get(Int(thing)) else '?' }
 
-pub spec fn code_of(seed: u32, choices: [Thing]) -> [u8] {
-  signed_decimal(seed) + "-" + spelling(choices)
+spec fn heading_of(seed: u32, names: GodNames?) -> [u8] {
+  given = names else return signed_decimal(seed)
+  signed_decimal(seed) + "." + given.left + "." + given.right
+}
+
+pub spec fn code_of(seed: u32, names: GodNames?, choices: [Thing]) -> [u8] {
+  heading_of(seed, names) + "-" + spelling(choices)
 }
 
 pub spec fn is_code_of(code: [u8], myth: Myth) -> Bool {
-  code == code_of(myth.seed, myth.choices())
+  code == code_of(myth.seed, myth.names, myth.choices())
 }
 
-// The myth as a short text, such as "7-bq3", for saving and for links.
+// The myth as a short text, such as "7-bq3" or "7.Tiamat.Apsu-bq3", for saving and for links.
 pub fn Myth.code(self) -> Text {
   claim is_code_of(result, self)
 
-  var code = "{@seed}-"
+  var code = if @names is some(names) { "{@seed}.{names.left}.{names.right}-" } else { "{@seed}-" }
   for thing in @choices() { code.push(letters[Int(thing)]) }
   code
 }
@@ -170,8 +180,8 @@ pub fn from_code(code: Str) -> Myth? {
     cut_join(signed_decimal(saved.seed), '-', spelling(saved.choices()))
   }
 
-  (seed, some(choices)) = code.cut('-') else return none
-  var myth = Myth(try u32.of(try seed.to_int()))
+  (heading, some(choices)) = code.cut('-') else return none
+  var myth = try from_heading(heading)
   for index, letter in choices.bytes {
     invariant myth.choices().size == index
     invariant every saved: Myth {
@@ -200,4 +210,12 @@ pub fn from_code(code: Str) -> Myth? {
   }
 
   myth
+}
+
+// The myth before its first choice, from the part of a code that comes before the dash.
+fn from_heading(heading: Str) -> Myth? {
+  (number, names) = heading.cut('.')
+  seed = try u32.of(try number.to_int())
+  (left, right) = (names else return Myth(seed)).cut('.')
+  Myth(seed, names: try GodNames.from_written(left, try right))
 }

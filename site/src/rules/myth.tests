@@ -1,6 +1,6 @@
 // The myth after choosing the option at each of these places, counting round if there are fewer.
-pub fn myth_after(seed: u32, picks: [u8]) -> Myth {
-  var myth = Myth(seed)
+pub fn myth_after(seed: u32, picks: [u8], names: GodNames? = none) -> Myth {
+  var myth = Myth(seed, names: names)
   for pick in picks {
     options = myth.options()
     if options.is_empty() { break }
@@ -57,6 +57,23 @@ test "the people can't use what sank, what was there at first, or one thing twic
 test "a myth comes back from its code" (seed: u32, picks: List<u8>) {
   myth = myth_after(seed, picks)
   expect from_code(myth.code()) == myth
+}
+
+test "a myth comes back from its code with its gods' names" (seed: u32, picks: List<u8>) {
+  names = GodNames { left: "Io", right: "Quetzalcoatl" }
+  myth = myth_after(seed, picks, names: names)
+  expect from_code(myth.code()) == myth and myth.names == names
+  expect myth.code() == myth_after(seed, picks).code().replace("-", ".Io.Quetzalcoatl-")
+}
+
+test "a code is refused if the form couldn't have given its names" {
+  expect from_code("7.Io.Ada-i") is not none
+  for names in [
+    "", ".", "Io", "Io.", ".Ada", "Io.Io", "Io.Q", "Io.Quetzalcoatls", "io.Ada", "Io.ADA", "Io.R2",
+    "Io.[left]", "[.Ada", "Io. Ada", "Io.Zoë", "Io.Ada.Eve", "Io.Jo-Ann", "Moon.Ada", "Io.Birds",
+  ] {
+    expect from_code("7.{names}-i") is none
+  }
 }
 
 test "a damaged code is refused" {

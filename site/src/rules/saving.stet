@@ -6,7 +6,7 @@ import ./things { Thing }
 // Saves a choice that was made in the myth that this tab has `shown`. Returns false if the thing
 // isn't an option, or if another tab has moved on.
 pub fn save_choice(edit saved: Text, shown: Myth, thing: Thing) -> Bool {
-  claim saved == if result { code_of(shown.seed, shown.choices() + [thing]) } else { old saved }
+  claim saved == if result { code_of(shown.seed, shown.names, shown.choices() + [thing]) } else { old saved }
 
   // No myth is saved over but the one in which the choice was made.
   claim every was: Myth {
@@ -26,7 +26,7 @@ pub fn save_choice(edit saved: Text, shown: Myth, thing: Thing) -> Bool {
 // Saves a new sea, unless that would lose a choice that nobody has agreed to lose. `given_up` is
 // the myth that someone was asked about, and let sink.
 pub fn save_new_sea(edit saved: Text, seed: u32, given_up: Myth?) -> Bool {
-  claim saved == if result { code_of(seed, []) } else { old saved }
+  claim saved == if result { code_of(seed, none, []) } else { old saved }
   claim every was: Myth {
     if is_code_of(old saved, was) { result == (was.choices().is_empty() or given_up == was) }
   }

@@ -1,5 +1,6 @@
 // Each sea has its own two gods.
 import random
+import ../rules/myth { Myth }
 
 // `look` picks a god's colors and crown.
 pub data God { name: Text, epithet: Text, look: Int }
@@ -36,4 +37,15 @@ pub fn gods_of(seed: u32) -> Gods {
     left: God { name: starts[0] + ends[0], epithet: habits[0], look: looks[0] },
     right: God { name: starts[1] + ends[1], epithet: habits[1], look: looks[1] },
   }
+}
+
+// The gods of a myth's sea, under any names that they've been given.
+pub fn gods_in(myth: Myth) -> Gods {
+  var gods = gods_of(myth.seed)
+  if myth.names is some(names) {
+    gods.left.name = names.left
+    gods.right.name = names.right
+  }
+
+  gods
 }

@@ -6,7 +6,7 @@ import ../rules/needs { Craft, Need }
 import ../rules/sea { Sea, choices_settle_a_sea }
 import ../rules/things { Thing }
 import ./customs
-import ./gods { Gods, gods_of }
+import ./gods { Gods, gods_in }
 import ./lore { lore }
 import ./narrator { Narrator, Paragraph, joined, plain_text, slot }
 import ./offerings
@@ -58,7 +58,7 @@ pub fn story_of(myth: Myth, is_asking: Bool = false) -> Story {
       and myth.offerings.size == 3
   }
 
-  gods = gods_of(myth.seed)
+  gods = gods_in(myth)
   var sea = Sea(myth.seed), narrator = Narrator(sea, gods)
   var verses: List<Verse> = [prologue(narrator, gods)]
   for turn, kept in myth.sea.kept {

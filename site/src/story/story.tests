@@ -1,6 +1,7 @@
 import ../rules/myth { from_code, myth_after }
 import ../rules/things { Feature, creatable_things, first_things }
 import ./giveaways { named_in }
+import ./gods { gods_of }
 
 fn every_line() -> List<Text> {
   var lines: List<Text> = [
