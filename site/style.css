@@ -46,6 +46,12 @@ body { background: var(--night); color: var(--ink) }
 .anew:hover { border-color: var(--gold); color: var(--gold) }
 .anew:focus-visible { outline-color: var(--gold) }
 
+/* The hoard is empty for as long as the gods can be named, so it gives up the room for that. */
+.masthead:has(.name-gods) h1 { flex: none }
+.masthead:has(.name-gods) .hoard { min-width: 0 }
+.naming { width: 24rem }
+.naming p { margin-bottom: 0 }
+
 .world { grid-area: world; display: grid; grid-template: minmax(0, 1fr) auto / minmax(0, 1fr) }
 .stage { position: relative }
 .world canvas { position: absolute; width: 100%; height: 100%; touch-action: pan-y pinch-zoom; user-select: none }
@@ -194,6 +200,11 @@ body { background: var(--night); color: var(--ink) }
   .masthead h1 { font-size: 1.15rem }
   .hoard { order: 1; justify-content: center; width: 100% }
   .hoard li { flex: 0 1 1.65rem }
+
+  /* The button is kept well away from New sea, which would lose the names without asking. */
+  .masthead:has(.name-gods) h1 { min-width: calc(100% - 7rem) }
+  .masthead:has(.name-gods) .hoard { order: 2; flex: 1 1 8rem }
+  .name-gods { order: 1; margin-block: -0.1rem -0.2rem }
 
   .dock { min-height: 13.5rem; padding-inline: 0.8rem }
   .pause { flex-direction: column; gap: 0.7rem }

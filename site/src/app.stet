@@ -16,8 +16,9 @@ const config = site.Config { base: "./" }
 claim never uses words.words_for except [words.Lexicon.say]
 claim never uses words.true_words except [words.words_for, words.names_a_creatable_thing]
 
-// Only a choice or New sea writes the saved myth, each by a rule that looks at what's there.
-claim never uses Storage.set except [game.choose, game.begin_new_sea]
+// Only a choice, a naming or New sea writes the saved myth, each by a rule that looks at what's
+// there.
+claim never uses Storage.set except [game.choose, game.name_gods, game.begin_new_sea]
 
 // No myth is given up without a yes.
 claim before game.begin_new_sea(given_up) { given_up is none or dialog.confirm returned true }

@@ -2,11 +2,12 @@
 import router
 import storage
 import ./phases { Phase, churning_time, glancing_time, rising_time, settling_time }
+import ./rules/god_names { GodNames }
 import ./rules/grudges { known_grudges }
 import ./rules/myth { Myth, from_code }
-import ./rules/saving { save_choice, save_new_sea }
+import ./rules/saving { save_choice, save_names, save_new_sea }
 import ./rules/things { Thing }
-import ./story/gods { gods_in }
+import ./story/gods { gods_in, unless_invented }
 import ./story/narrator { Narrator }
 import ./story/story { story_of }
 
@@ -63,6 +64,12 @@ pub fn choose(thing: Thing, click: PointerEvent) {
   shown = copy @myth
   is_saved = @saved.change(newest => save_choice(edit newest, shown, thing))
   @phase = if is_saved { :settling(shown.options()) } else { :resting }
+}
+
+// Returns false if the saved myth is no longer the one that was `asked_about`.
+pub fn name_gods(asked_about: Myth, names: GodNames) -> Bool {
+  given = unless_invented(names, asked_about.seed)
+  @saved.change(newest => save_names(edit newest, asked_about, given))
 }
 
 // Returns false if something has been chosen in the saved myth, whether or not this tab has heard,

@@ -1,12 +1,14 @@
-// The two changes that can be made to the saved myth. `saved` is the newest code, which another tab
-// may have written since this one last heard.
+// The three changes that can be made to the saved myth. `saved` is the newest code, which another
+// tab may have written since this one last heard.
+import ./god_names { GodNames }
 import ./myth { Myth, code_of, from_code, is_code_of }
 import ./things { Thing }
 
 // Saves a choice that was made in the myth that this tab has `shown`. Returns false if the thing
 // isn't an option, or if another tab has moved on.
 pub fn save_choice(edit saved: Text, shown: Myth, thing: Thing) -> Bool {
-  claim saved == if result { code_of(shown.seed, shown.names, shown.choices() + [thing]) } else { old saved }
+  claim saved
+    == if result { code_of(shown.seed, shown.names, shown.choices() + [thing]) } else { old saved }
 
   // No myth is saved over but the one in which the choice was made.
   claim every was: Myth {
@@ -20,6 +22,15 @@ pub fn save_choice(edit saved: Text, shown: Myth, thing: Thing) -> Bool {
   var next = copy shown
   if not next.choose(thing) { return false }
   saved = next.code()
+  true
+}
+
+// Saves the sea that this tab has `shown`, with other names for its gods. Returns false if
+// something has been kept, or if another tab has moved on.
+pub fn save_names(edit saved: Text, shown: Myth, names: GodNames?) -> Bool {
+  if not shown.choices().is_empty() { return false }
+  if from_code(saved) is some(newest) and newest != shown { return false }
+  saved = Myth(shown.seed, names: names).code()
   true
 }
 

@@ -23,11 +23,10 @@ fn words_for(sea: Sea, thing: Thing) -> Words {
 
 // Whether a word in small letters is a creatable thing's noun. The birds are also called geese.
 pub fn names_a_creatable_thing(word: Str) -> Bool {
-  word is "goose" | "geese"
-    or Thing.all.any(thing => {
-      Words { one, many, .. } = true_words(thing)
-      thing.is_creatable() and (word == one or word == many)
-    })
+  word is "goose" | "geese" or Thing.all.any(thing => {
+    Words { one, many, .. } = true_words(thing)
+    thing.is_creatable() and (word == one or word == many)
+  })
 }
 
 fn true_words(thing: Thing) -> Words {

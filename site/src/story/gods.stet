@@ -1,5 +1,6 @@
 // Each sea has its own two gods.
 import random
+import ../rules/god_names { GodNames }
 import ../rules/myth { Myth }
 
 // `look` picks a god's colors and crown.
@@ -48,4 +49,10 @@ pub fn gods_in(myth: Myth) -> Gods {
   }
 
   gods
+}
+
+// Gives none for the sea's own two names, so that its link stays that of gods who weren't renamed.
+pub fn unless_invented(names: GodNames, seed: u32) -> GodNames? {
+  Gods { left, right } = gods_of(seed)
+  if names.left == left.name and names.right == right.name { none } else { names }
 }

@@ -83,3 +83,8 @@ test "the saved picture has the offerings in it" {
   pictures = ["hsb", "hsb", "hbs", ""].map(letters => saved_picture("{finished}{letters}"))
   expect pictures[0] == pictures[1] and Set.of(pictures).size == 3
 }
+
+test "the gods' names make no difference to the saved picture" {
+  set_time_limit(2m)
+  expect saved_picture(finished.replace("-", ".Tiamat.Apsu-")) == saved_picture(finished)
+}

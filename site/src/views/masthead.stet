@@ -3,6 +3,7 @@ import widgets/toasts
 import ../game
 import ../rules/sea { turn_count }
 import ./figure { Figure }
+import ./naming { Naming }
 
 pub view Masthead() {
   <header class="masthead">
@@ -19,6 +20,7 @@ pub view Masthead() {
     if game.is_visiting {
       <a class="anew" href="?">"Churn your own"</a>
     } else {
+      <Naming/>
       <button class="plain anew" on.click={await start_again()}>"New sea"</button>
     }
   </header>
