@@ -20,12 +20,32 @@ fn is_capitalized_word(text: Str) -> Bool {
 
 // Returns none unless both are written just as `read_names` would give them.
 pub fn GodNames.from_written(left: Str, right: Str) -> GodNames? {
+  claim every names: GodNames {
+    if names.left == left and names.right == right { result == names }
+  }
+
   if left == right { return none }
   GodNames { left: try GodName.of(left), right: try GodName.of(right) }
 }
 
+spec fn will_do(word: Str) -> Bool {
+  2 <= word.size <= 12
+    and not names_a_creatable_thing(word)
+    and every byte in word.bytes { 'a' <= byte <= 'z' }
+}
+
 // Reads the names as someone typed them, or fails with the first that won't do.
 pub fn read_names(typed_left: Str, typed_right: Str) -> GodNames {
+  spec left_word = unicode.trim(typed_left).lower_ascii()
+  spec right_word = unicode.trim(typed_right).lower_ascii()
+  claim never panics
+  claim succeeds == (will_do(left_word) and will_do(right_word) and left_word != right_word)
+
+  // Each god gets the letters that were typed for that god.
+  claim if succeeds {
+    result.left.lower_ascii() == left_word and result.right.lower_ascii() == right_word
+  }
+
   left = read_name(typed_left, :left)
   right = read_name(typed_right, :right)
   if left == right { fail Refusal { side: :right, fault: :same } }

@@ -172,12 +172,13 @@ pub fn from_code(code: Str) -> Myth? {
 
   prove every saved: Myth {
     if is_code_of(code, saved) {
-      code.cut('-').0.to_int() == Int(saved.seed)
+      code.cut('-').0 == heading_of(saved.seed, saved.names)
         and code.cut('-').1 is some(rest)
         and rest == spelling(saved.choices())
     }
   } by {
-    cut_join(signed_decimal(saved.seed), '-', spelling(saved.choices()))
+    heading_comes_apart(saved.seed, saved.names)
+    cut_join(heading_of(saved.seed, saved.names), '-', spelling(saved.choices()))
   }
 
   (heading, some(choices)) = code.cut('-') else return none
@@ -214,6 +215,28 @@ pub fn from_code(code: Str) -> Myth? {
 
 // The myth before its first choice, from the part of a code that comes before the dash.
 fn from_heading(heading: Str) -> Myth? {
+  claim if result is some(myth) { myth.choices().is_empty() }
+  claim every saved: Myth {
+    if heading == heading_of(saved.seed, saved.names) {
+      result is some(myth) and myth.seed == saved.seed and myth.names == saved.names
+    }
+  }
+
+  prove every saved: Myth {
+    if heading == heading_of(saved.seed, saved.names) {
+      heading.cut('.').0.to_int() == Int(saved.seed)
+        and if saved.names is some(given) {
+          heading.cut('.').1 is some(rest)
+            and rest.cut('.').0 == given.left
+            and rest.cut('.').1 == given.right
+        } else {
+          heading.cut('.').1 is none
+        }
+    }
+  } by {
+    heading_comes_apart(saved.seed, saved.names)
+  }
+
   (number, names) = heading.cut('.')
   seed = try u32.of(try number.to_int())
   (left, right) = (names else return Myth(seed)).cut('.')

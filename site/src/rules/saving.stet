@@ -28,6 +28,21 @@ pub fn save_choice(edit saved: Text, shown: Myth, thing: Thing) -> Bool {
 // Saves the sea that this tab has `shown`, with other names for its gods. Returns false if
 // something has been kept, or if another tab has moved on.
 pub fn save_names(edit saved: Text, shown: Myth, names: GodNames?) -> Bool {
+  claim saved == if result { code_of(shown.seed, names, []) } else { old saved }
+  claim every was: Myth {
+    if is_code_of(old saved, was) { result == (was == shown and was.sea.kept.is_empty()) }
+  }
+
+  // Naming never takes back a choice, or swaps the saved sea for another.
+  claim every was: Myth {
+    if is_code_of(old saved, was) {
+      saved == code_of(was.seed, if result { names } else { was.names }, was.choices())
+    }
+  }
+
+  // The very first sea is saved with its names.
+  claim if from_code(old saved) is none { result == shown.sea.kept.is_empty() }
+
   if not shown.choices().is_empty() { return false }
   if from_code(saved) is some(newest) and newest != shown { return false }
   saved = Myth(shown.seed, names: names).code()

@@ -1,5 +1,6 @@
 // The narrator's words. They're private to this file, and the only way to get a thing's words is
 // through `words_for`, whose callers have to prove that the thing exists.
+import ./god_names { GodName }
 import ./likeness { likeness }
 import ./sea { Sea }
 import ./things { Feature, Thing, has_a_feature_of_its_own }
@@ -300,4 +301,11 @@ pub proof fn name_sinks_with_its_thing(sea: Sea, turn: Int, gone: Thing, other: 
     and Lexicon(sea).names.get(other) != card
 
   keeps_the_card(sea, turn, gone)
+}
+
+// Whatever a god is called, saying it doesn't give away a noun that a thing gets by being kept.
+pub proof fn no_god_names_a_thing(name: GodName, sea: Sea, thing: Thing) {
+  require sea.kept.has(thing)
+  claim name.lower_ascii() != words_for(sea, thing).one
+  claim name.lower_ascii() != words_for(sea, thing).many
 }

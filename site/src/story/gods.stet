@@ -42,6 +42,14 @@ pub fn gods_of(seed: u32) -> Gods {
 
 // The gods of a myth's sea, under any names that they've been given.
 pub fn gods_in(myth: Myth) -> Gods {
+  spec invented = gods_of(myth.seed)
+  claim if myth.names is some(given) {
+    result.left == God { ..invented.left, name: given.left }
+      and result.right == God { ..invented.right, name: given.right }
+  } else {
+    result == invented
+  }
+
   var gods = gods_of(myth.seed)
   if myth.names is some(names) {
     gods.left.name = names.left

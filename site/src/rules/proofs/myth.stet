@@ -1,12 +1,33 @@
-// Shows that making a myth's choices again, from the same seed, comes to the same myth.
+// Shows that making a myth's choices again, from the same seed and names, comes to the same myth.
 part of myth
 
 spec fn leads_to(early: Myth, late: Myth) -> Bool {
-  early.seed == late.seed and early.choices().is_prefix_of(late.choices())
+  early.seed == late.seed
+    and early.names == late.names
+    and early.choices().is_prefix_of(late.choices())
 }
 
 proof fn letter_reads_back(thing: Thing) {
   claim if thing.is_creatable() { letters.bytes.find(letter_of(thing)) == Int(thing) }
+}
+
+// Neither a seed nor a name has a dot or a dash in it.
+proof fn heading_comes_apart(seed: u32, names: GodNames?) {
+  spec heading = heading_of(seed, names)
+  claim not heading.has('-') and heading.cut('.').0 == signed_decimal(seed)
+  claim if names is some(given) {
+    heading.cut('.').1 is some(rest)
+      and rest.cut('.').0 == given.left
+      and rest.cut('.').1 is some(last)
+      and last == given.right
+  } else {
+    heading.cut('.').1 is none
+  }
+
+  if names is some(given) {
+    cut_join(signed_decimal(seed), '.', given.left.bytes + "." + given.right)
+    cut_join(given.left, '.', given.right)
+  }
 }
 
 proof fn is_an_earlier_myth(early: Myth, late: Myth) {
