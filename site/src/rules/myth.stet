@@ -178,7 +178,6 @@ pub fn from_code(code: Str) -> Myth? {
     }
   } by {
     heading_comes_apart(saved.seed, saved.names)
-    cut_join(heading_of(saved.seed, saved.names), '-', spelling(saved.choices()))
   }
 
   (heading, some(choices)) = code.cut('-') else return none

@@ -23,11 +23,6 @@ proof fn heading_comes_apart(seed: u32, names: GodNames?) {
   } else {
     heading.cut('.').1 is none
   }
-
-  if names is some(given) {
-    cut_join(signed_decimal(seed), '.', given.left.bytes + "." + given.right)
-    cut_join(given.left, '.', given.right)
-  }
 }
 
 proof fn is_an_earlier_myth(early: Myth, late: Myth) {
