@@ -44,7 +44,7 @@ people's names. Words that only hint at a thing, such as Sunny, Luna, Robin or S
 
 ## Naming the gods
 
-Until the first thing is kept, your own myth has a button beside **New sea**, **Name the gods**. It
+Until the first thing is kept, your own myth has a button at the top, **Name the gods**. It
 opens a form with the two present names, the left god's first.
 
 - **A name** is one word of 2 to 12 letters from A to Z, and isn't a creatable thing's (see above).
@@ -84,7 +84,10 @@ The proofs are about the rules and the story. What the page shows of them is onl
 
 **The narrator never names a creatable thing before it has been kept.**
 - Proved: the narrator's words for a thing are looked up only if it exists in the narrator's sea,
-  and that's the sea that the narrator was given.
+  and that's the sea that the narrator was given. The only other use of those words is to refuse a
+  god's name.
+- Proved: no name that's given to a god, in the form or in an edited link, is the narrator's single or
+  plural noun for a creatable thing. That Goose and Geese are refused too is only tested.
 - Proved: each verse is given the sea of its own moment. A sea that's wound back to an earlier turn
   is exactly the sea that there was then.
 - Only tested: that a turn's verse changes to the later sea just where the new word arrives, that no
@@ -109,9 +112,9 @@ The proofs are about the rules and the story. What the page shows of them is onl
   refused.
 
 **A choice is forever, and is made only on purpose.**
-- Proved: every myth comes back from its code just as it was.
-- Proved: only a choice or **New sea** writes to the browser's storage, and only the cards, the tiles
-  and the bubbles make a choice.
+- Proved: every myth comes back from its code just as it was, with its gods' names.
+- Proved: only a choice, naming the gods or **New sea** writes to the browser's storage, and only the
+  cards, the tiles and the bubbles make a choice.
 - Proved: the rule that saves a choice adds just that choice to the myth that the tab was showing,
   and refuses if a different myth has been saved since. The rule that saves a new sea refuses
   if the saved myth has any choice in it, unless that very myth has been given up. None is given up
@@ -164,6 +167,18 @@ said before it sank stays as it was said.
 - Proved: a myth counts as finished after 18 choices or 21, and at no other time.
 - Only tested: that the keepsakes and links go by that, that a visitor can't go on, and that a myth
   with no offerings has the very story that it had before there were grudges.
+
+**Naming the gods changes their names, and nothing else.**
+- Proved: two typed names are taken just when each is 2 to 12 letters once it's trimmed, neither is a
+  creatable thing's, and they differ in more than case. Each god gets the letters that were typed for
+  that god, with a capital first and the rest small.
+- Proved: the rule that saves names keeps the saved sea, and refuses if something has been kept or a
+  different myth has been saved since. No choice changes the names, and a new sea has none given.
+- Proved: a myth's gods have the names that were given, or else the invented ones, and the looks and
+  descriptions that their sea gave them.
+- Only tested: the form and its messages, that the story and the page tell of those gods, that the
+  offers, the rest of the story and the picture are unchanged, that a link tells its maker's story,
+  that a visitor has no button, and that gods with their invented names have the old link.
 
 That a line of the script has no broken slot is checked each time it's told. The tests tell them all.
 
