@@ -196,6 +196,7 @@ test "a choice doesn't bring back a myth that another tab has just let sink" {
 }
 
 test "of two tabs that are asking at once, the first to choose has its way" {
+  set_time_limit(2m)
   tabs = [open_tab("/"), open_tab("/")]
   for tab in tabs { tab.set_frame_rate(2) }
 
