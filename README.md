@@ -80,61 +80,63 @@ Three sunk things then trouble the people in turn: their cooking, their courting
 
 ## The rules
 
-The proofs are about the rules and the story. What the page shows of them is only tested.
+The proofs are about the rules and the story, and they hold for a myth from an edited link too. What
+the page shows of them is only tested. A myth's *code* is the short text that's saved, and that goes
+in its link.
 
 **The narrator never names a creatable thing before it has been kept.**
-- Proved: the narrator's words for a thing are looked up only if it exists in the narrator's sea,
-  and that's the sea that the narrator was given. The only other use of those words is to refuse a
-  god's name.
-- Proved: no name that's given to a god, in the form or in an edited link, is the narrator's single or
-  plural noun for a creatable thing. That Goose and Geese are refused too is only tested.
-- Proved: each verse is given the sea of its own moment. A sea that's wound back to an earlier turn
-  is exactly the sea that there was then.
-- Only tested: that a turn's verse changes to the later sea just where the new word arrives, that no
-  fixed line and no other thing's words let a name slip, and that the page shows no such name in the
-  Story, the Words, the cards or an explanation. The tests use a word list of their own.
+- Proved: the narrator looks up a thing's true words only if that thing exists, and each verse's
+  narrator knows just what had been kept and what had sunk at that moment.
+- Proved: no name that's given to a god is one of the narrator's two nouns for a creatable thing,
+  such as Cow and Cattle.
+- Only tested: that Goose and Geese are refused too, that a turn's verse doesn't use its new word
+  until it announces it, that no fixed line and no other thing's words let a name slip, and that none
+  slips into the Story, the Words, the cards or an explanation.
+- Not guaranteed: a god can be given a plural that the narrator doesn't use, such as Cows or Fishes,
+  and the story then says it from the first verse (see REVIEWS.md).
 
 **A missing thing is described through the existing things that share the most features with it.**
 - Proved: every missing thing has a name, which is built from the words of two different existing
   things. No existing thing shares more features with it than the nearer of them, and no third thing
   shares more than the other. Each feature that two things share in the table counts once.
-- Proved: any adjective in its name is one of its own features, no two missing things are given the
-  same two things and adjectives at one moment, and there's always a name left to give.
+- Proved: any adjective in its name is one of its own features, and the names never run out. At any
+  one moment, no two missing things have the same adjectives and the same two things in the same
+  order. So "fish foam" and "foam fish" can stand for different things.
 - Only tested: putting those words together, that no two things come out in the same words at one
   moment, the features that an explanation lists, and how a tie for second place is settled.
 
 **Anything allowed to sink is never offered again.**
 - Proved: three different things rise at each of twelve turns, and then nothing does. Keeping one
   sinks the other two and nothing else. All 36 things rise, and none rises twice.
-- Proved: no choice takes back an earlier one, and no offer or list of options includes what has
-  sunk. That's true of a myth that's read from an edited link too.
+- Proved: no choice takes back an earlier one, and nothing that has sunk is ever an option.
 - Only tested: that the cards and bubbles show the offer, and that a link to an unfinished myth is
   refused.
 
 **A choice is forever, and is made only on purpose.**
 - Proved: every myth comes back from its code just as it was, with its gods' names.
-- Proved: only a choice, naming the gods or **New sea** writes to the browser's storage, and only the
-  cards, the tiles and the bubbles make a choice.
-- Proved: the rule that saves a choice adds just that choice to the myth that the tab was showing,
-  and refuses if a different myth has been saved since. The rule that saves a new sea refuses
-  if the saved myth has any choice in it, unless that very myth has been given up. None is given up
-  until a question has been answered yes.
-- Only tested: that the page gives those two rules the newest saved code and saves their answer,
-  that the myth given up is the one that was showing when the question came, and that a reload, a
-  second tab or a browser that was killed shows what was saved.
+- Proved: only a choice, naming the gods or **New sea** changes the saved myth, and only the cards,
+  the tiles and the bubbles make a choice.
+- Proved: the rule for saving a choice adds just that choice to the myth that the tab was showing,
+  and refuses if a different myth has been saved since.
+- Proved: the rule for saving a new sea won't replace a myth that has a choice in it, unless that
+  very myth has been given up, which takes a yes to a question.
+- Only tested: that the page saves choices, names and new seas by their rules, starting from the
+  newest saved code, and that a yes gives up the myth that it was asked about.
+- Only tested: that a reload, a second tab or a browser that was killed shows what was saved.
 - Only tested: that it takes a press to choose, that none counts until the bubbles have risen (0.75 s)
   or the tiles have been there for 0.4 s, and that the later clicks of a double click choose nothing.
-  The cards, tiles and bubbles share one guard, and that last test is of the cards and tiles alone.
-- Not guaranteed: a choice that the browser won't save, or one of two that are made at the same
-  instant in two tabs (limits 2 and 3).
+  That last test leaves out the bubbles.
+- Not guaranteed: a choice can be lost if the browser won't save it, or if two tabs choose at the same
+  instant (limits 2 and 3). A whole myth can be lost to a version of the page that can't read it
+  (limit 5), as the one from before names can't read a myth that has them.
 
 **When a thing sinks, the name on its card sinks with it.** For the rest of that myth, no other thing
 is offered or spoken of under that name. One that would have been is named from the same two things,
-and gets an adjective. Single and plural are one name, but a different adjective, or one more or
-less, makes another. The thing that sank may still go by its old name, or get a new one. What was
-said before it sank stays as it was said.
-- Proved: the two things and adjectives that a thing was named by as it rose are given to no other
-  thing, at any turn after it has sunk.
+and gets an adjective. Single and plural are one name, but any change of adjectives, or swapping the
+two things, makes another. The thing that sank may still go by its old name, or get a new one. What
+was said before it sank stays as it was said.
+- Proved: once a thing has sunk, no other thing is given the parts of the name that it rose under:
+  the same adjectives, and the same two things in the same order.
 - Only tested: that the card shows that name, that it doesn't come back in the words themselves, and
   that no verse changes once told.
 
@@ -147,40 +149,42 @@ said before it sank stays as it was said.
 **A thing with a grudge stays sunk.** It's never an option, and never gets its true name.
 - Proved: each jealous thing has sunk, doesn't exist and isn't an option. No offering changes the
   sea, or who bears the grudges.
-- Proved: its verse is given the sea from which it rose and the sea as it is now, and it exists in
-  neither.
-- Only tested: that each of its two names is said and explained from the right one of those, and that
-  no line of the script, and nothing on the page, gives its true name.
+- Proved: its verse is told with the words that there were when it rose and those that there are now,
+  and its true name isn't among either.
+- Only tested: that its old name and its new one each come from the right moment, and that no line of
+  the script, and nothing on the page, gives its true name.
 
 **Every myth has three different grudges, and each ends as the shared features say.**
 - Proved: once the needs are met there are always three different jealous things, and each is the one
   that the scores and the rule for ties pick out.
-- Proved: each grudge goes with the offering that was made for its craft, three shared features or
-  more make a peace, two a truce and fewer a feud, and that's the outcome that its lines are given.
+- Proved: each grudge is judged by the offering that was made for its craft. Three shared features or
+  more make a peace, two a truce and fewer a feud, and the story picks its lines by that outcome.
 - Only tested: the words of those lines, the features that they list, which closing verse is told,
   what Words and the picture show, and that neither shows a grudge or an outcome early.
 
 **Only what was kept is offered up, and nothing serves twice.**
 - Proved: the people may offer anything that was kept and hasn't served for a need or an offering,
-  and nothing else. There's always something to offer, and never a fourth offering. That's true of a
-  myth that's read from an edited link too.
+  and nothing else. There's always something to offer, and never a fourth offering.
 - Proved: a myth counts as finished after 18 choices or 21, and at no other time.
 - Only tested: that the keepsakes and links go by that, that a visitor can't go on, and that a myth
   with no offerings has the very story that it had before there were grudges.
 
 **Naming the gods changes their names, and nothing else.**
-- Proved: two typed names are taken just when each is 2 to 12 letters once it's trimmed, neither is a
-  creatable thing's, and they differ in more than case. Each god gets the letters that were typed for
-  that god, with a capital first and the rest small.
-- Proved: the rule that saves names keeps the saved sea, and refuses if something has been kept or a
+- Proved: two typed names are taken if, and only if, each is 2 to 12 letters once it's trimmed,
+  neither is on the list of refused words, and they differ in more than case. Each name has the
+  letters that were typed for that god, with a capital first and the rest small.
+- Proved: the rule for saving names keeps the saved sea, and refuses if something has been kept or a
   different myth has been saved since. No choice changes the names, and a new sea has none given.
 - Proved: a myth's gods have the names that were given, or else the invented ones, and the looks and
   descriptions that their sea gave them.
-- Only tested: the form and its messages, that the story and the page tell of those gods, that the
-  offers, the rest of the story and the picture are unchanged, that a link tells its maker's story,
-  that a visitor has no button, and that gods with their invented names have the old link.
+- Only tested, on a few names: that the list refuses nothing but the words for creatable things.
+- Only tested: the form and its messages, that the names from the form are the ones that are saved
+  and told, and that the offers, the rest of the story and the picture are unchanged.
+- Only tested: that a link tells its maker's story, that a visitor has no button, and that gods with
+  their invented names have the old link.
 
-That a line of the script has no broken slot is checked each time it's told. The tests tell them all.
+A line of the script has blanks for the names of things. That each blank can be filled is checked
+whenever the line is told, and the tests tell them all.
 
 Nothing about the picture is proved. Tests read back a few of its pixels.
 
