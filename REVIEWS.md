@@ -48,3 +48,58 @@ These are gaps that README.md names or allows. Each was seen, and could hurt som
 - Two tabs, Back and Forward with a dialog open, a page that comes back from the browser's cache, a
   browser that was killed three times, and one that allows no storage.
 - Ten screens at 19 sizes from 280 to 1920 pixels wide, in dark mode and with the widest names.
+
+## 2027-01-09, again, at 31b44c1
+
+One more small bug, and no panic. This review looked where the one above didn't: at a hidden tab, the
+rope, the keyboard, the picture, the browser's settings, and how the story reads. The code hasn't
+changed since that one, so its findings still stand.
+
+### The bug
+
+**On coming back from another tab, a click on the bare rope keeps a thing that's still under the sea.**
+- Input: with `2-` saved, press **Churn the sea**, and go to another tab before the bubbles come. Come
+  back five seconds later, and within 0.4 s click the rope, halfway from the churn to the right god's
+  hands. That's (805, 690) in the picture's units.
+- Right answer: nothing is kept while the bubble can't be seen. README.md says that a choice "is made
+  only on purpose", and that no press counts "until the bubbles have risen (0.75 s)". In a tab that
+  stayed in front, the same click 0.35 s into the rising keeps nothing.
+- What it did: the cards were there, but the bubbles only began to rise when the tab came back. At the
+  click the canvas showed rope and waves in that place. The page kept the drums, sank the pearls and
+  the fish for good, and saved `2-x`. It did so in all seven tries, from 0.1 to 0.6 s after the return.
+
+### For the owner to decide
+
+README.md allows each of these, or doesn't speak of it.
+
+1. **On a phone, a second tap makes a choice that can't be undone.** The tiles appear under the finger,
+   and are guarded for only 0.4 s. With `4242-5wt6xdy4l1ra` saved, at 390 by 664, tap **Let the gods
+   rest** twice, 0.5 s apart: the people cook over the bells. Taps 0.3 s apart are safe. Six impatient
+   taps on **Churn the sea**, at the slower pace, keep the middle card in the same way.
+2. **What was just caught can seem to rise again,** since a kept thing's card name stays free. In
+   `?myth=533395-73qxorsihcg9qcxsghri7`, "Meshuma caught the churn tortoises", and they're trees. In the
+   very next verse the churn tortoises come up again, Haddani catches them, and they're drums. A caught
+   name rose again in 157 of 1,000 myths.
+3. **Two cards of one offer can have the same two words, swapped.** `755726-` offers "the churn gods"
+   and "the god churns". That happened in 180 of the 1,000. The drawings and features tell them apart,
+   but a card's name for a screen reader has neither: it's just "Keep the churn gods".
+4. **"For once, you would have been right" can be said twice,** even in two paragraphs running, as in
+   `?myth=951138-bschip4egkvabhsagcp4k`. It takes only meeting two needs in the usual way.
+
+### What was tried, and was right
+
+On the built page, in Chromium. Touch, the browser's settings and translation were only emulated.
+
+- The rope: letting go outside the canvas, two mouse buttons, two fingers, and hauling on after the
+  bubbles come. A scroll that starts on a bubble, and closing an explanation over a bubble or a card.
+- A whole myth by keyboard, Enter and Space held down, and a name typed through an input method.
+- Whole myths by touch on four phone screens, two of them sideways, and the longest names that I found
+  on cards at 280 pixels. Forced colors, reduced motion, doubled text, a translated page, and printing.
+- Six saved pictures, among them the most crowded land and sky of the 1,000 myths. Without a GPU the
+  download mostly took a second, but sometimes seven, with no sign that it was coming.
+- Playing over plain HTTP, where the page still says that it has copied the link and the story.
+- A killed browser that reopens on a friend's link, in three tabs, or just after **New sea**. Nothing
+  was lost, though an older state can show for about 0.2 s. Memory stayed flat over four idle minutes.
+
+Apart from the page, the 1,000 stories were told by `stet eval` and searched for unfilled blanks,
+doubled words and a wrong "a" or "an", and had none. `stet test --js` passes.
