@@ -1,15 +1,44 @@
 // Helpers for the page tests.
-import test_tabs { BrowserTab, css, open_tab, wait }
+import test_tabs { BrowserTab, css, open_blank_tab, open_tab, wait }
 
 // Opens the page with a myth already saved.
 //
 // Sea 2 offers pearls, fish and drums, and then bells, fire and wolves.
 pub fn open_myth(code: Str) -> BrowserTab {
   tab = open_tab("/")
+  reload_with(tab, code)
+  tab
+}
+
+// The same, on a touch screen of 390 by 664.
+pub fn open_on_phone(code: Str) -> BrowserTab {
+  tab = open_blank_tab()
+  tab.add_touch_screen()
+  tab.resize(390, 664)
+  tab.visit("/")
+  reload_with(tab, code)
+  tab
+}
+
+fn reload_with(tab: BrowserTab, code: Str) {
   tab.store(:unsent, "myth", "\"{code}\"")
   tab.reload()
   tab.set_frame_rate(2)
-  tab
+}
+
+// A point of the window, in CSS pixels.
+pub data Spot { x: F64, y: F64 }
+
+pub fn middle_of(tab: BrowserTab, target: Str, right: F64 = 0.0) -> Spot {
+  box = tab.bounding_box(target)
+  Spot { x: box.x + box.width / 2.0 + right, y: box.y + box.height / 2.0 }
+}
+
+// Taps whatever is there now, even if the page has scrolled.
+pub fn tap_at(tab: BrowserTab, spot: Spot) {
+  page = tab.bounding_box(css("html"))
+  tab.finger_down(css("html"), spot.x - page.x, spot.y - page.y)
+  tab.finger_up()
 }
 
 pub fn saved_code(tab: BrowserTab) -> Text {

@@ -1,6 +1,6 @@
 // The options appear under the pointer, so every way of choosing has to ignore a stray press.
 import test_tabs { BrowserTab, css, wait }
-import ../playing { on_canvas, open_myth, saved_code }
+import ../playing { Spot, middle_of, on_canvas, open_myth, open_on_phone, saved_code, tap_at }
 
 with test_tabs
 
@@ -77,4 +77,52 @@ test "a choice that's left alone is never made" {
   tab.hide()
   wait(24h)
   expect saved_code(tab) == control.code
+}
+
+fn keep_tapping(tab: BrowserTab, spot: Spot, count: Int, gap: Duration) {
+  tap_at(tab, spot)
+  for _ in 1..count {
+    wait(gap)
+    tap_at(tab, spot)
+  }
+}
+
+test "impatient taps on Let the gods rest don't choose the tile that comes under them" {
+  (count, gap) = each((2, 500ms), (4, 300ms))
+  tab = open_on_phone("4242-5wt6xdy4l1ra")
+  spot = middle_of(tab, "Let the gods rest", right: 30.0)
+  keep_tapping(tab, spot, count, gap)
+  expect saved_code(tab) == "4242-5wt6xdy4l1ra"
+  wait(1s)
+  tap_at(tab, spot)
+  expect saved_code(tab) == "4242-5wt6xdy4l1ray"
+}
+
+test "a quick tap on a tile that's far from the button chooses it" {
+  tab = open_on_phone("4242-5wt6xdy4l1ra")
+  tap_at(tab, middle_of(tab, "Let the gods rest", right: 30.0))
+  wait(500ms)
+  tab.tap("cattle")
+  expect saved_code(tab) == "4242-5wt6xdy4l1ra5"
+}
+
+test "tapping away at Churn the sea keeps nothing" {
+  tab = open_on_phone("4242-")
+  spot = middle_of(tab, "Churn the sea")
+  keep_tapping(tab, spot, 10, 500ms)
+  expect saved_code(tab) == "4242-"
+  wait(1s)
+  tap_at(tab, spot)
+  expect saved_code(tab) == "4242-9"
+}
+
+test "two taps on Something stirs below make no offering" {
+  code = "4242-5bc6hgy8v1325231v8"
+  tab = open_on_phone(code)
+  spot = middle_of(tab, "Something stirs below", right: 30.0)
+  keep_tapping(tab, spot, 2, 500ms)
+  expect saved_code(tab) == code
+  wait(1s)
+  tap_at(tab, spot)
+  expect saved_code(tab).size == code.size + 1
 }
