@@ -1,6 +1,8 @@
 // The options appear under the pointer, so every way of choosing has to ignore a stray press.
 import test_tabs { BrowserTab, css, wait }
-import ../playing { Spot, middle_of, on_canvas, open_myth, open_on_phone, saved_code, tap_at }
+import ../playing {
+  Spot, go_on, middle_of, on_canvas, open_myth, open_on_phone, saved_code, tap_at,
+}
 
 with test_tabs
 
@@ -77,6 +79,135 @@ test "a choice that's left alone is never made" {
   tab.hide()
   wait(24h)
   expect saved_code(tab) == control.code
+}
+
+// A spot just inside the top of the control, with nothing to choose above it.
+fn top_of(tab: BrowserTab, control: Control) -> Spot {
+  if control == :bubble {
+    canvas = tab.bounding_box(css("canvas"))
+    (x, y) = on_canvas(tab, 805.0, 578.0)
+    return Spot { x: (canvas.x + x).round(), y: (canvas.y + y).round() }
+  }
+
+  box = tab.bounding_box(css(".choice button:last-child"))
+  Spot { x: (box.x + box.width / 2.0).round(), y: (box.y + 10.0).round() }
+}
+
+fn click_at(tab: BrowserTab, spot: Spot) {
+  tab.point_at(css("html"), spot.x, spot.y)
+  click(tab)
+}
+
+type Pointer = mouse | finger
+
+fn press_at(tab: BrowserTab, pointer: Pointer, spot: Spot) {
+  if pointer == :mouse { click_at(tab, spot) } else { tap_at(tab, spot) }
+}
+
+test "no run of quick presses in one place chooses, however long, and the first slow one does" {
+  set_time_limit(3m)
+  control = each(Control.card, Control.bubble, Control.tile, Control.offering)
+  pointer = each(Pointer.mouse, Pointer.finger)
+  tab = open_as_it_appears(control)
+  top = top_of(tab, control)
+  for step, gap in [0ms, 749ms, 600ms, 50ms, 749ms, 300ms, 749ms] {
+    wait(gap)
+
+    // The hand wanders, so that it ends up far from where it began.
+    press_at(tab, pointer, Spot { x: top.x + 5.0 * F64(step % 3), y: top.y + 7.0 * F64(step) })
+  }
+
+  expect saved_code(tab) == control.code
+  wait(750ms)
+  press_at(tab, pointer, Spot { ..top, y: top.y + 42.0 })
+  expect saved_code(tab).size == control.code.size + 1
+}
+
+test "a quick press chooses only if it's over 40 pixels from one that was on something else" {
+  set_time_limit(3m)
+  control = each(Control.card, Control.bubble, Control.tile, Control.offering)
+  tab = open_as_it_appears(control)
+  top = top_of(tab, control)
+  for (left, up, chooses) in [(24.0, 32.0, false), (0.0, 40.0, false), (25.0, 32.0, true)] {
+    wait(1s)
+    click_at(tab, Spot { x: top.x - left, y: top.y - up })
+    wait(600ms)
+    click_at(tab, top)
+    expect saved_code(tab).size == control.code.size + Int(chooses)
+  }
+}
+
+test "a press that closes a dialog from outside is one of a run too" {
+  tab = open_as_it_appears(:card)
+  top = top_of(tab, :card)
+  tab.click("Name the gods")
+  wait(1s)
+  form = tab.bounding_box(css(".naming"))
+  tab.point_at(css(".naming"), top.x - form.x, top.y - form.y)
+  click(tab)
+  wait(600ms)
+  expect not tab.is_visible("Save the names")
+  click_at(tab, top)
+  expect saved_code(tab) == "2-"
+}
+
+test "a press on a dialog's own button is one of a run too" {
+  tab = open_on_phone("2-")
+  go_on(tab)
+  tab.tap("Name the gods")
+  wait(1s)
+  spot = middle_of(tab, "Save the names")
+  tab.tap("Save the names")
+  wait(600ms)
+  tap_at(tab, spot)
+  expect saved_code(tab) == "2-"
+  wait(1s)
+  tap_at(tab, spot)
+  expect saved_code(tab) == "2-x"
+}
+
+// The browser sends no click for a press on a button that has gone.
+test "a press that's under way as the cards come is one of a run too" {
+  tab = open_myth("2-")
+  spot = middle_of(tab, "Churn the sea")
+  click_at(tab, spot)
+  wait(1300ms)
+  tab.pointer_down()
+  wait(300ms)
+  tab.pointer_up()
+  wait(700ms)
+  click_at(tab, spot)
+  expect saved_code(tab) == "2-"
+  wait(1s)
+  click_at(tab, spot)
+  expect saved_code(tab) == "2-x"
+}
+
+test "no button takes a press that began before it came to rest, however long it's held" {
+  set_time_limit(2m)
+  control = each(Control.card, Control.tile, Control.offering)
+  tab = open_as_it_appears(control)
+  point_at(tab, control)
+  tab.pointer_down()
+  wait(2s)
+  tab.pointer_up()
+  expect saved_code(tab) == control.code
+}
+
+test "a key chooses even in the middle of a run of presses" {
+  set_time_limit(2m)
+  control = each(Control.card, Control.tile, Control.offering)
+  tab = open_as_it_appears(control)
+  keep_tapping(tab, top_of(tab, control), 3, 500ms)
+
+  // This one slides off the button, so it has no click.
+  point_at(tab, control)
+  tab.pointer_down()
+  tab.hover(css("#question"))
+  tab.pointer_up()
+  expect saved_code(tab) == control.code
+  tab.press_in(css(".choice button:last-child"), "enter")
+  expect saved_code(tab).size == control.code.size + 1
 }
 
 fn keep_tapping(tab: BrowserTab, spot: Spot, count: Int, gap: Duration) {
