@@ -41,6 +41,19 @@ people's names. Words that only hint at a thing, such as Sunny, Luna, Robin or S
    then brings other gods and another offer, as **New sea** would.
 5. **A saved myth that can't be read isn't kept aside.** The next save replaces it unasked. Only an
    edit by hand, or a later version of the page, could leave one.
+6. **Someone who taps slowly does choose.** The page can't know what a tap meant, so it goes by the
+   rule below. Taps in one place that are 0.75 s apart or more will choose what comes up under them.
+
+## When a press chooses
+
+A choice can't be undone, and the cards, bubbles and tiles appear under the pointer. So:
+
+- **There's time to see them.** A card or a bubble can't be chosen for its first 0.75 s, or a tile for
+  its first 0.4 s. A press that begins in that time chooses nothing, however long it's held.
+- **A run of quick taps chooses nothing.** That's any tap or click that comes less than 0.75 s after
+  the one before, and within 40 CSS pixels of it. The one before may have been on anything, and may
+  itself have been ignored. Each is measured as it's lifted. The later clicks of what the browser
+  calls a double click choose nothing either. Keys are no part of a run.
 
 ## Naming the gods
 
@@ -126,6 +139,7 @@ in its link.
 - Only tested: that it takes a press to choose, that none counts until the bubbles have risen (0.75 s)
   or the tiles have been there for 0.4 s, and that the later clicks of a double click choose nothing.
   That last test leaves out the bubbles.
+- Only tested: that a run of quick taps in one place chooses nothing, and that a key still does.
 - Not guaranteed: a choice can be lost if the browser won't save it, or if two tabs choose at the same
   instant (limits 2 and 3). A whole myth can be lost to a version of the page that can't read it
   (limit 5), as the one from before names can't read a myth that has them.
@@ -214,7 +228,8 @@ Nothing about the picture is proved. Tests read back a few of its pixels.
 
 In site/src, `rules/` has the rules and their claims, `rules/proofs/` their lemmas, `story/` the
 narrator and the script, `art/` the sketches, `picture/` the canvas and `views/` the markup.
-`game.stet` holds the state, and `app.stet` has the claims about the whole page.
+`game.stet` holds the state, `presses.stet` follows the pointer's presses, and `app.stet` has the
+claims about the whole page.
 
 The page uses Stet's look, icons, dialog, list_keys, tabs, toasts and tooltips. It leaves out
 widgets/shortcuts, since Tab and Enter reach every choice.

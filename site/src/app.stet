@@ -2,6 +2,7 @@ import site
 import widgets/dialog
 import widgets/toasts
 import ./game
+import ./presses
 import ./rules/words
 import ./views/book { Book }
 import ./views/dock { Dock }
@@ -33,7 +34,11 @@ task report_broken_link {
 }
 
 view Page() {
-  <div class="page">
+  <div
+    class="page"
+    on.pointerdown={presses.begin(game.can_choose)}
+    on.pointerup={presses.end(event)}
+  >
     <Masthead/>
     <main class="world"><Stage/><Dock/></main>
     <Book/>

@@ -107,7 +107,7 @@ test "a tile takes no press in its first moment" {
   tab = open_myth("7-ivn39rguoe5a")
   tab.press("enter")
   wait(350ms)
-  tab.click("wolves")
+  tab.click("birds")
   expect saved_code(tab) == "7-ivn39rguoe5a"
   wait(100ms)
   tab.click("wolves")

@@ -2,6 +2,7 @@
 import router
 import storage
 import ./phases { Phase, churning_time, glancing_time, rising_time, settling_time }
+import ./presses
 import ./rules/god_names { GodNames }
 import ./rules/grudges { known_grudges }
 import ./rules/myth { Myth, from_code }
@@ -60,7 +61,7 @@ pub live can_choose = @phase == :asking and @are_options_at_rest and not @is_vis
 // The options appear under the pointer. So a click chooses nothing if it comes before they can be
 // seen, or if it's from someone who just keeps on clicking.
 pub fn choose(thing: Thing, click: PointerEvent) {
-  if not @can_choose or click.click_count > 1 { return }
+  if not @can_choose or presses.is_stray(click) { return }
   shown = copy @myth
   is_saved = @saved.change(newest => save_choice(edit newest, shown, thing))
   @phase = if is_saved { :settling(shown.options()) } else { :resting }

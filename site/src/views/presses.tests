@@ -33,19 +33,26 @@ fn click(tab: BrowserTab) {
   tab.pointer_up()
 }
 
+// A click on the title comes first, so that this one isn't part of a run.
+fn click_afresh(tab: BrowserTab, control: Control) {
+  tab.click(css("h1"))
+  point_at(tab, control)
+  click(tab)
+}
+
 test "no control takes a click until it has come to rest, and then it does" {
+  set_time_limit(2m)
   control = each(Control.card, Control.bubble, Control.tile, Control.offering)
   tab = open_as_it_appears(control)
-  point_at(tab, control)
   for _ in 0..3 {
-    click(tab)
+    click_afresh(tab, control)
     wait((control.rests_after - 50ms) / 3)
   }
 
-  click(tab)
+  click_afresh(tab, control)
   expect saved_code(tab) == control.code
   wait(100ms)
-  click(tab)
+  click_afresh(tab, control)
   expect saved_code(tab).size == control.code.size + 1
 }
 
