@@ -264,3 +264,20 @@ test "two taps on Something stirs below make no offering" {
   tap_at(tab, spot)
   expect saved_code(tab).size == code.size + 1
 }
+
+test "back from another tab, a click on the bare rope doesn't keep what has yet to rise" {
+  tab = open_myth("2-")
+  tab.click("Churn the sea")
+  wait(300ms)
+  tab.hide()
+  wait(5s)
+  tab.show()
+  wait(100ms)
+  (x, y) = on_canvas(tab, 805.0, 690.0)
+  tab.point_at(css("canvas"), x, y)
+  click(tab)
+  expect saved_code(tab) == "2-"
+  wait(2s)
+  click(tab)
+  expect saved_code(tab) == "2-x"
+}
