@@ -281,3 +281,48 @@ test "back from another tab, a click on the bare rope doesn't keep what has yet 
   click(tab)
   expect saved_code(tab) == "2-x"
 }
+
+fn stay_away(tab: BrowserTab, time: Duration) {
+  tab.hide()
+  wait(time)
+  tab.show()
+}
+
+test "a control comes to rest by the time that it has been seen, added up over every visit" {
+  set_time_limit(3m)
+  control = each(Control.card, Control.bubble, Control.tile, Control.offering)
+  absence = each(100ms, 1h)
+  tab = open_myth(control.code)
+  tab.press("enter")
+  stay_away(tab, control.appears_after + absence)
+  for _ in 0..2 {
+    wait((control.rests_after - 50ms) / 2)
+    stay_away(tab, absence)
+    click_afresh(tab, control)
+    expect saved_code(tab) == control.code
+  }
+
+  wait(100ms)
+  click_afresh(tab, control)
+  expect saved_code(tab).size == control.code.size + 1
+}
+
+test "a control that has come to rest is still at rest after a visit to another tab" {
+  tab = open_myth("2-")
+  go_on(tab)
+  stay_away(tab, 5s)
+  tab.click("Keep the sea gods")
+  expect saved_code(tab) == "2-b"
+}
+
+test "the time that one choice was seen for doesn't count toward the next" {
+  tab = open_as_it_appears(:card)
+  wait(700ms)
+  tab.hide()
+  tab.store(:unsent, "myth", "\"7-ivn39rguoe5a\"")
+  tab.show()
+  tab.click("Let the gods rest")
+  wait(350ms)
+  click_afresh(tab, :tile)
+  expect saved_code(tab) == "7-ivn39rguoe5a"
+}
