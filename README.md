@@ -49,7 +49,8 @@ people's names. Words that only hint at a thing, such as Sunny, Luna, Robin or S
 A choice can't be undone, and the cards, bubbles and tiles appear under the pointer. So:
 
 - **There's time to see them.** A card or a bubble can't be chosen for its first 0.75 s, or a tile for
-  its first 0.4 s. A press that begins in that time chooses nothing, however long it's held.
+  its first 0.4 s. Time while the page is hidden doesn't count. A press that begins too soon chooses
+  nothing, however long it's held.
 - **A run of quick taps chooses nothing.** That's any tap or click that comes less than 0.75 s after
   the one before, and within 40 CSS pixels of it. The one before may have been on anything, and may
   itself have been ignored. Each is measured as it's lifted. The later clicks of what the browser
@@ -139,7 +140,8 @@ in its link.
 - Only tested: that it takes a press to choose, that none counts until the bubbles have risen (0.75 s)
   or the tiles have been there for 0.4 s, and that the later clicks of a double click choose nothing.
   That last test leaves out the bubbles.
-- Only tested: that a run of quick taps in one place chooses nothing, and that a key still does.
+- Only tested: that those times leave out any while the page is hidden, that a run of quick taps in
+  one place chooses nothing, and that a key still does.
 - Not guaranteed: a choice can be lost if the browser won't save it, or if two tabs choose at the same
   instant (limits 2 and 3). A whole myth can be lost to a version of the page that can't read it
   (limit 5), as the one from before names can't read a myth that has them.

@@ -1,6 +1,7 @@
 // The myth that's being made, and how far its present step has got.
 import router
 import storage
+import tab
 import ./phases { Phase, churning_time, glancing_time, rising_time, settling_time }
 import ./presses
 import ./rules/god_names { GodNames }
@@ -102,8 +103,19 @@ task let_options_come_to_rest {
 
   @are_options_at_rest = false
   if @phase != :asking { return }
-  await sleep(if @myth.step() is :churning(_) { rising_time } else { glancing_time })
+  await sleep_in_sight(if @myth.step() is :churning(_) { rising_time } else { glancing_time })
   @are_options_at_rest = true
+}
+
+// Sleeps until the page has been showing for this long in all.
+fn sleep_in_sight(time: Duration) {
+  var seen = 0ms
+  while seen < time {
+    await until tab.visible
+    (since, left) = (Clock.monotonic(), time - seen)
+    await race(() => await sleep(left), () => { await until not tab.visible })
+    seen += Clock.monotonic() - since
+  }
 }
 
 task rest_on_changing_myths {
