@@ -254,3 +254,52 @@ test "a choice doesn't lose names that this tab hasn't heard of" {
   tab.click("Keep the curd gods")
   expect saved_code(tab) == "4242.Io.Ada-" and hoard(tab).is_empty() and tells_of(tab, "Io", "Ada")
 }
+
+const plurals: List<Text> = [
+  "Cows", " fISHES ", "Rains", "Snows", "Grasses", "Salts", "Lightnings", "Honeys", "Barleys",
+]
+
+test "the form refuses a thing's plural for either god, as it does Pearl" {
+  set_time_limit(3m)
+  why = "is the word for something still in the sea, and the storyteller can't say that yet."
+  tab = open_myth("4242-")
+  tab.click("Name the gods")
+  for typed in plurals + ["Pearl"] {
+    enter(tab, typed, "Apsu")
+    expect tab.texts(css(".field-error")) == ["The left god's name {why}"]
+    enter(tab, "Tiamat", typed)
+    expect tab.texts(css(".field-error")) == ["The right god's name {why}"]
+  }
+
+  expect saved_code(tab) == "4242-"
+}
+
+test "the form takes a name that only hints at a thing, or has its name inside" {
+  set_time_limit(3m)
+  tab = open_myth("4242-")
+  for name in [
+    "Sunny", "Luna", "Robin", "Snake", "Sunita", "Beatrice", "Wolfgang", "Raines", "Belle",
+  ] {
+    name_gods(tab, name, "Apsu")
+    expect saved_code(tab) == "4242.{name}.Apsu-"
+  }
+}
+
+test "a link to a god called Cows is refused" {
+  tab = open_myth("4242-")
+  tab.visit("/?myth=4242.Cows.Apsu-5bc6hgy8v1325231v8")
+  expect tab.is_visible("That link doesn't hold a whole myth, so here is your own sea.")
+  expect hoard(tab).is_empty() and tells_of(tab, "Pakkeko", "Yennira")
+}
+
+test "a myth that was saved with a god called Cows goes on, under its invented names" {
+  tab = open_myth("4242.Cows.Apsu-9")
+  expect hoard(tab) == ["wolves"] and tells_of(tab, "Pakkeko", "Yennira")
+  tab.click("New sea")
+  expect tab.is_visible("Let it sink")
+  tab.click("Cancel")
+  go_on(tab)
+  expect offered(tab) == ["the sea curds", "the sea wolves", "the shining sea foam"]
+  tab.click("Keep the sea curds")
+  expect saved_code(tab) == "4242-9w"
+}
