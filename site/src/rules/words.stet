@@ -303,9 +303,18 @@ pub proof fn name_sinks_with_its_thing(sea: Sea, turn: Int, gone: Thing, other: 
   keeps_the_card(sea, turn, gone)
 }
 
-// Whatever a god is called, saying it doesn't give away a noun that a thing gets by being kept.
+// The plural of a noun, by the ordinary rules of English spelling.
+spec fn plural_of(noun: Str) -> Text {
+  if noun.strip_suffix("lf") is some(stem) { return stem + "lves" }
+  if noun.ends_with("s") or noun.ends_with("sh") or noun.ends_with("ch") { return noun + "es" }
+  noun + "s"
+}
+
+// Whatever a god is called, saying it doesn't give away a noun that a thing gets by being kept,
+// even in a plural that the narrator doesn't use.
 pub proof fn no_god_names_a_thing(name: GodName, sea: Sea, thing: Thing) {
   require sea.kept.has(thing)
   claim name.lower_ascii() != words_for(sea, thing).one
   claim name.lower_ascii() != words_for(sea, thing).many
+  claim name.lower_ascii() != plural_of(words_for(sea, thing).one)
 }
