@@ -61,15 +61,19 @@ A choice can't be undone, and the cards, bubbles and tiles appear under the poin
 Until the first thing is kept, your own myth has a button at the top, **Name the gods**. It
 opens a form with the two present names, the left god's first.
 
-- **A name** is one word of 2 to 12 letters from A to Z, and isn't a creatable thing's (see above).
-  Spaces around it are dropped, and it's written with a capital first and the rest small. The two
-  must differ. If one won't do, the form stays open and says which and why, and neither changes.
+- **A name** is one word of 2 to 12 letters from A to Z. Spaces around it are dropped, and it's written
+  with a capital first and the rest small. The two must differ. If one won't do, the form stays open
+  and says which and why, and neither changes.
+- **It isn't a creatable thing's.** The form refuses the narrator's own nouns for the 36 things, the
+  ordinary English plural of each, such as Cows or Fishes, and Goose and Geese.
 - **Only the names change.** Each god keeps the same look and description, and the myth is offered,
   told and drawn as it would have been.
 - **They're saved at once,** with their sea, and are fixed once something is kept. If another tab
   changes the myth while the form is open, the form renames nobody, and a notice says why.
 - **They travel in the link,** after the sea's number, as in `4242.Tiamat.Apsu-5bc6hgy8v1325231v8`.
   A link whose names the form couldn't have given is refused. A visitor can't change them.
+- **A myth that was saved with a plural such as Cows,** before those were refused, goes on with its
+  sea and all its choices. Both gods get their invented names back. A link with one is refused.
 - **Gods who have their two invented names** count as never renamed, and their link has no names.
 - **New sea** brings invented names again, and doesn't ask if names are all that would be lost.
 
@@ -102,12 +106,10 @@ in its link.
 - Proved: the narrator looks up a thing's true words only if that thing exists, and each verse's
   narrator knows just what had been kept and what had sunk at that moment.
 - Proved: no name that's given to a god is one of the narrator's two nouns for a creatable thing,
-  such as Cow and Cattle.
+  such as Cow and Cattle, or the English plural of the first, such as Cows.
 - Only tested: that Goose and Geese are refused too, that a turn's verse doesn't use its new word
   until it announces it, that no fixed line and no other thing's words let a name slip, and that none
   slips into the Story, the Words, the cards or an explanation.
-- Not guaranteed: a god can be given a plural that the narrator doesn't use, such as Cows or Fishes,
-  and the story then says it from the first verse (see REVIEWS.md).
 
 **A missing thing is described through the existing things that share the most features with it.**
 - Proved: every missing thing has a name, which is built from the words of two different existing
@@ -127,7 +129,9 @@ in its link.
   refused.
 
 **A choice is forever, and is made only on purpose.**
-- Proved: every myth comes back from its code just as it was, with its gods' names.
+- Proved: every myth comes back from its code just as it was, with its gods' names. One that was saved
+  with a name that's now refused comes back with its sea and every choice, and the rules for saving
+  guard it like any other.
 - Proved: only a choice, naming the gods or **New sea** changes the saved myth, and only the cards,
   the tiles and the bubbles make a choice.
 - Proved: the rule for saving a choice adds just that choice to the myth that the tab was showing,

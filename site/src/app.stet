@@ -3,6 +3,7 @@ import widgets/dialog
 import widgets/toasts
 import ./game
 import ./presses
+import ./rules/myth
 import ./rules/words
 import ./views/book { Book }
 import ./views/dock { Dock }
@@ -15,7 +16,10 @@ const config = site.Config { base: "./" }
 
 // Nothing can look up a thing's words in some other sea than its narrator's.
 claim never uses words.words_for except [words.Lexicon.say]
-claim never uses words.true_words except [words.words_for, words.names_a_creatable_thing]
+claim never uses words.true_words except [words.words_for, words.is_narrators_noun]
+
+// Only a link is read strictly. Reading the saved myth that way could lose its choices.
+claim never uses myth.from_code except [game.finished_myth, myth.from_saved]
 
 // Only a choice, a naming or New sea writes the saved myth, each by a rule that looks at what's
 // there.

@@ -6,7 +6,7 @@ import ./phases { Phase, churning_time, glancing_time, rising_time, settling_tim
 import ./presses
 import ./rules/god_names { GodNames }
 import ./rules/grudges { known_grudges }
-import ./rules/myth { Myth, from_code }
+import ./rules/myth { Myth, from_code, from_saved }
 import ./rules/saving { save_choice, save_names, save_new_sea }
 import ./rules/things { Thing }
 import ./story/gods { gods_in, unless_invented }
@@ -29,7 +29,7 @@ live visited = finished_myth(router.query("myth") else "")
 pub live is_visiting = @visited is not none
 pub live has_broken_link = router.query("myth") is not none and not @is_visiting
 
-pub live myth = @visited else from_code(@saved.value) else Myth(@first_seed)
+pub live myth = @visited else from_saved(@saved.value) else Myth(@first_seed)
 pub live gods = gods_in(@myth)
 pub live narrator = Narrator(@myth.sea, @gods)
 pub live story = story_of(@myth, is_asking: @phase == :asking)

@@ -1,6 +1,6 @@
 // The names that someone may give to the two gods.
 import unicode
-import ./words { names_a_creatable_thing }
+import ./words { is_narrators_noun, names_a_creatable_thing }
 
 // The narrator says these from the first verse on, so neither can be a creatable thing's.
 pub type GodName = Text
@@ -9,6 +9,17 @@ pub type GodName = Text
     and not names_a_creatable_thing(it.lower_ascii())
 
 pub data GodNames { left: GodName, right: GodName } where left != right
+
+// Older versions of the page refused only the narrator's own nouns, and may have saved any of
+// these.
+type OlderName = Text
+  where 2 <= it.size <= 12 and is_capitalized_word(it) and not is_narrators_noun(it.lower_ascii())
+
+// Two such names, which the gods can no longer have.
+pub data OutdatedNames { left: OlderName, right: OlderName }
+  where left != right
+    and (names_a_creatable_thing(left.lower_ascii())
+      or names_a_creatable_thing(right.lower_ascii()))
 
 pub type Side = left | right
 pub type Fault = not_letters | too_short | too_long | creatable | same
@@ -26,6 +37,21 @@ pub fn GodNames.from_written(left: Str, right: Str) -> GodNames? {
 
   if left == right { return none }
   GodNames { left: try GodName.of(left), right: try GodName.of(right) }
+}
+
+pub fn are_outdated(left: Str, right: Str) -> Bool {
+  claim every names: OutdatedNames {
+    if names.left == left and names.right == right { result }
+  }
+
+  claim every names: GodNames {
+    if names.left == left and names.right == right { not result }
+  }
+
+  left != right
+    and OlderName.of(left) is not none
+    and OlderName.of(right) is not none
+    and GodNames.from_written(left, right) is none
 }
 
 spec fn will_do(word: Str) -> Bool {

@@ -1,6 +1,6 @@
 // One whole myth: twelve things kept from a sea, and then six of them put to use. Whoever goes on
 // offers three more to what sank.
-import ./god_names { GodNames }
+import ./god_names { GodNames, OutdatedNames, are_outdated }
 import ./needs { Craft, Need }
 import ./sea { Sea, choices_settle_a_sea }
 import ./things { Thing, has_no_repeats }
@@ -154,6 +154,17 @@ pub spec fn is_code_of(code: [u8], myth: Myth) -> Bool {
   code == code_of(myth.seed, myth.names, myth.choices())
 }
 
+spec fn outdated_code_of(myth: Myth, names: OutdatedNames) -> [u8] {
+  signed_decimal(myth.seed) + "." + names.left + "." + names.right + "-" + spelling(myth.choices())
+}
+
+// Whether this version of the page, or an older one, would have saved the myth as this code. Gods
+// whose names are outdated count as having their invented ones.
+pub spec fn is_saved_as(code: [u8], myth: Myth) -> Bool {
+  is_code_of(code, myth)
+    or (myth.names is none and any names: OutdatedNames { code == outdated_code_of(myth, names) })
+}
+
 // The myth as a short text, such as "7-bq3" or "7.Tiamat.Apsu-bq3", for saving and for links.
 pub fn Myth.code(self) -> Text {
   claim is_code_of(result, self)
@@ -210,6 +221,58 @@ pub fn from_code(code: Str) -> Myth? {
   }
 
   myth
+}
+
+// Reads the saved myth. Unlike a link, it goes on if its gods' names have been refused since.
+pub fn from_saved(code: Str) -> Myth? {
+  // No myth that was ever saved loses its sea or a choice.
+  claim every saved: Myth {
+    if is_saved_as(code, saved) { result == saved }
+  }
+
+  from_code(without_outdated_names(code) else code)
+}
+
+// Returns none if the code has no such names.
+fn without_outdated_names(code: Str) -> Text? {
+  claim every saved: Myth {
+    if is_code_of(code, saved) { result is none }
+  }
+
+  claim every saved: Myth {
+    every outdated: OutdatedNames {
+      if code == outdated_code_of(saved, outdated) {
+        result is some(mended) and mended == code_of(saved.seed, none, saved.choices())
+      }
+    }
+  }
+
+  prove every saved: Myth {
+    if is_code_of(code, saved) {
+      if saved.names is some(given) {
+        has_parts(code, saved, given.left, given.right)
+      } else {
+        not code.cut('-').0.has('.')
+      }
+    }
+  } by {
+    heading_comes_apart(saved.seed, saved.names)
+  }
+
+  prove every saved: Myth {
+    every outdated: OutdatedNames {
+      if code == outdated_code_of(saved, outdated) {
+        has_parts(code, saved, outdated.left, outdated.right)
+      }
+    }
+  } by {
+    outdated_code_comes_apart(saved, outdated)
+  }
+
+  (heading, choices) = code.cut('-')
+  (number, names) = heading.cut('.')
+  (left, right) = (try names).cut('.')
+  if are_outdated(left, try right) { "{number}-{try choices}" } else { none }
 }
 
 // The myth before its first choice, from the part of a code that comes before the dash.

@@ -76,6 +76,27 @@ test "a code is refused if the form couldn't have given its names" {
   }
 }
 
+test "a saved myth whose names are now refused keeps its sea and its choices" (
+  seed: u32,
+  picks: List<u8>,
+) {
+  myth = myth_after(seed, picks)
+  for names in ["Cows.Apsu", "Io.Lightnings", "Fishes.Honeys"] {
+    code = myth.code().replace("-", ".{names}-")
+    expect from_saved(code) == myth and from_code(code) is none
+  }
+}
+
+test "a saved myth that no version could have written is still set aside" {
+  for names in [
+    "Cow.Apsu", "Cows.Moon", "Cows.Cows", "cows.Apsu", "Cows.R2", "Cows", "Cows.Io.Ada",
+  ] {
+    expect from_saved("7.{names}-i") is none
+  }
+
+  expect from_saved("7.Cows.Apsu-a") is none and from_saved("7.Cows.Apsu") is none
+}
+
 test "a damaged code is refused" {
   for code in ["", "7", "x-", "-", "4294967296-", "7-!", "7-é", "7-a"] {
     expect from_code(code) is none

@@ -1,7 +1,7 @@
 // The three changes that can be made to the saved myth. `saved` is the newest code, which another
 // tab may have written since this one last heard.
 import ./god_names { GodNames }
-import ./myth { Myth, code_of, from_code, is_code_of }
+import ./myth { Myth, code_of, from_saved, is_saved_as }
 import ./things { Thing }
 
 // Saves a choice that was made in the myth that this tab has `shown`. Returns false if the thing
@@ -12,13 +12,13 @@ pub fn save_choice(edit saved: Text, shown: Myth, thing: Thing) -> Bool {
 
   // No myth is saved over but the one in which the choice was made.
   claim every was: Myth {
-    if is_code_of(old saved, was) { result == (was == shown and shown.options().has(thing)) }
+    if is_saved_as(old saved, was) { result == (was == shown and shown.options().has(thing)) }
   }
 
   // The first choice of all can be saved too.
-  claim if from_code(old saved) is none { result == shown.options().has(thing) }
+  claim if from_saved(old saved) is none { result == shown.options().has(thing) }
 
-  if from_code(saved) is some(newest) and newest != shown { return false }
+  if from_saved(saved) is some(newest) and newest != shown { return false }
   var next = copy shown
   if not next.choose(thing) { return false }
   saved = next.code()
@@ -30,21 +30,25 @@ pub fn save_choice(edit saved: Text, shown: Myth, thing: Thing) -> Bool {
 pub fn save_names(edit saved: Text, shown: Myth, names: GodNames?) -> Bool {
   claim saved == if result { code_of(shown.seed, names, []) } else { old saved }
   claim every was: Myth {
-    if is_code_of(old saved, was) { result == (was == shown and was.sea.kept.is_empty()) }
+    if is_saved_as(old saved, was) { result == (was == shown and was.sea.kept.is_empty()) }
   }
 
   // Naming never takes back a choice, or swaps the saved sea for another.
   claim every was: Myth {
-    if is_code_of(old saved, was) {
-      saved == code_of(was.seed, if result { names } else { was.names }, was.choices())
+    if is_saved_as(old saved, was) {
+      if result {
+        saved == code_of(was.seed, names, was.choices())
+      } else {
+        is_saved_as(saved, was)
+      }
     }
   }
 
   // The very first sea is saved with its names.
-  claim if from_code(old saved) is none { result == shown.sea.kept.is_empty() }
+  claim if from_saved(old saved) is none { result == shown.sea.kept.is_empty() }
 
   if not shown.choices().is_empty() { return false }
-  if from_code(saved) is some(newest) and newest != shown { return false }
+  if from_saved(saved) is some(newest) and newest != shown { return false }
   saved = Myth(shown.seed, names: names).code()
   true
 }
@@ -54,12 +58,12 @@ pub fn save_names(edit saved: Text, shown: Myth, names: GodNames?) -> Bool {
 pub fn save_new_sea(edit saved: Text, seed: u32, given_up: Myth?) -> Bool {
   claim saved == if result { code_of(seed, none, []) } else { old saved }
   claim every was: Myth {
-    if is_code_of(old saved, was) { result == (was.choices().is_empty() or given_up == was) }
+    if is_saved_as(old saved, was) { result == (was.choices().is_empty() or given_up == was) }
   }
 
-  claim if from_code(old saved) is none { result }
+  claim if from_saved(old saved) is none { result }
 
-  if from_code(saved) is some(newest) and not newest.choices().is_empty() and given_up != newest {
+  if from_saved(saved) is some(newest) and not newest.choices().is_empty() and given_up != newest {
     return false
   }
 

@@ -22,8 +22,19 @@ fn words_for(sea: Sea, thing: Thing) -> Words {
   true_words(thing)
 }
 
-// Whether a word in small letters is a creatable thing's noun. The birds are also called geese.
+// Whether a word in small letters is a creatable thing's noun, in the single or any plural.
 pub fn names_a_creatable_thing(word: Str) -> Bool {
+  is_narrators_noun(word) or is_unspoken_plural(word)
+}
+
+// These are ordinary English, though the narrator says "cattle", "fish" and "rain".
+fn is_unspoken_plural(word: Str) -> Bool {
+  word is "cows" | "fishes" | "rains" | "snows" | "grasses" | "salts" | "lightnings" | "honeys"
+    | "barleys"
+}
+
+// Whether it's what the narrator calls a creatable thing. The birds are also called geese.
+pub fn is_narrators_noun(word: Str) -> Bool {
   word is "goose" | "geese" or Thing.all.any(thing => {
     Words { one, many, .. } = true_words(thing)
     thing.is_creatable() and (word == one or word == many)
@@ -317,4 +328,7 @@ pub proof fn no_god_names_a_thing(name: GodName, sea: Sea, thing: Thing) {
   claim name.lower_ascii() != words_for(sea, thing).one
   claim name.lower_ascii() != words_for(sea, thing).many
   claim name.lower_ascii() != plural_of(words_for(sea, thing).one)
+
+  spec plural = plural_of(words_for(sea, thing).one)
+  prove plural == words_for(sea, thing).many or is_unspoken_plural(plural) by { cases thing }
 }

@@ -303,3 +303,21 @@ test "a myth that was saved with a god called Cows goes on, under its invented n
   tab.click("Keep the sea curds")
   expect saved_code(tab) == "4242-9w"
 }
+
+test "a tab that hasn't heard of a myth with a god called Cows saves nothing over it" {
+  set_time_limit(2m)
+  button = each("Keep the curd gods", "Save the names", "New sea")
+  tab = open_myth("4242-")
+  go_on(tab)
+  if button == "Save the names" { tab.click("Name the gods") }
+  tab.store(:unsent, "myth", "\"4242.Cows.Apsu-9\"", is_heard: false)
+  tab.click(button)
+  expect saved_code(tab) == "4242.Cows.Apsu-9" and hoard(tab) == ["wolves"]
+}
+
+test "gods who have lost a refused name can be named again, in the same sea" {
+  tab = open_myth("4242.Tiamat.Fishes-")
+  expect tells_of(tab, "Pakkeko", "Yennira")
+  name_gods(tab, "Tiamat", "Apsu")
+  expect saved_code(tab) == "4242.Tiamat.Apsu-"
+}

@@ -49,3 +49,19 @@ proof fn choices_settle_a_myth(early: Myth, late: Myth) {
 
   is_an_earlier_myth(early, late)
 }
+
+spec fn has_parts(code: [u8], myth: Myth, left: [u8], right: [u8]) -> Bool {
+  (heading, choices) = code.cut('-')
+  (number, names) = heading.cut('.')
+  number == signed_decimal(myth.seed)
+    and choices is some(letters_chosen)
+    and letters_chosen == spelling(myth.choices())
+    and names is some(both)
+    and both.cut('.').0 == left
+    and both.cut('.').1 is some(last)
+    and last == right
+}
+
+proof fn outdated_code_comes_apart(myth: Myth, names: OutdatedNames) {
+  claim has_parts(outdated_code_of(myth, names), myth, names.left, names.right)
+}
