@@ -1,6 +1,8 @@
 // What a screen reader says of the options.
 import test_tabs { BrowserTab, css }
 import ../playing { go_on, open_myth }
+import ../rules/myth { myth_after }
+import ../story/giveaways { named_in }
 
 with test_tabs
 
@@ -15,4 +17,19 @@ test "a screen reader tells two cards with the same words apart by their feature
   go_on(tab)
   expect spoken(tab, "Keep the churn gods") == ["Keep the churn gods", "slow, hard, round"]
   expect spoken(tab, "Keep the god churns") == ["Keep the god churns", "green, tall, rooted"]
+}
+
+test "a screen reader gets all that's printed on any option, and no name that's yet to be kept" {
+  set_time_limit(3m)
+  step = each(0, 1, 6, 11, 12, 19)
+  myth = myth_after(u32(300 + step), List.filled_by(step, turn => u8(turn * 5 + step)))
+  tab = open_myth(myth.code())
+  go_on(tab)
+  for place in 1..=myth.options().size {
+    option = css(".choice button:nth-child({place})")
+    said = spoken(tab, option).join(" ")
+    [printed] = tab.texts(option) else panic("there's one option in each place")
+    expect said.ends_with(printed)
+    expect named_in(said).all(thing => myth.sea.kept.has(thing))
+  }
 }
