@@ -5,7 +5,8 @@ others sink forever. The narrator has words only for what you've kept, so withou
 geese becomes a school of sky fish, and that's what is drawn crossing the sky. Then people arrive,
 and have to cook, court and travel with your twelve things.
 
-- Drag the rope to and fro, or press **Churn the sea**. Then pick a bubble or its card.
+- Drag the rope to and fro, or press **Churn the sea**. Then pick a bubble or its card. A screen
+  reader gives a card's made-up name and its three features.
 - Until you've kept something, **Name the gods** lets you call them what you like.
 - In the story, red words are true names and blue ones are made up. To see what a blue one stands
   for, point at it, tap it, or Tab to the story and press ← or →. **Words** lists what exists, and
@@ -109,7 +110,7 @@ in its link.
   such as Cow and Cattle, or the English plural of the first, such as Cows.
 - Only tested: that Goose and Geese are refused too, that a turn's verse doesn't use its new word
   until it announces it, that no fixed line and no other thing's words let a name slip, and that none
-  slips into the Story, the Words, the cards or an explanation.
+  slips into the Story, the Words, the cards, what a screen reader says of them, or an explanation.
 
 **A missing thing is described through the existing things that share the most features with it.**
 - Proved: every missing thing has a name, which is built from the words of two different existing

@@ -31,16 +31,19 @@ view Offer() {
   <div class="choice" role="group" aria-labelledby="question" tabindex="-1" autofocus>
     <h2 id="question">"Keep one. The others will sink forever."</h2>
     <div class="cards">
-      for thing in game.myth.options() key thing {
+      for place, thing in game.myth.options() key thing {
         name = game.narrator.name(thing)
         <button
           class="plain offer"
           aria-label="Keep the {name}"
+          aria-describedby="features-{place}"
           on.click={game.choose(thing, event)}
         >
           <Figure thing={thing}/>
           <i class="coined">"the {name}"</i>
-          <small>{thing.features[..3].map(feature => feature.name).join(", ")}</small>
+          <small id="features-{place}">
+            {thing.features[..3].map(feature => feature.name).join(", ")}
+          </small>
         </button>
       }
     </div>
