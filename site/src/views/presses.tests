@@ -226,7 +226,7 @@ fn keep_tapping(tab: BrowserTab, spot: Spot, count: Int, gap: Duration) {
 }
 
 test "impatient taps on Let the gods rest don't choose the tile that comes under them" {
-  (count, gap) = each((2, 500ms), (4, 300ms))
+  (count, gap) = each((2, 500ms), (4, 300ms), (3, 450ms))
   tab = open_on_phone("4242-5wt6xdy4l1ra")
   spot = middle_of(tab, "Let the gods rest", right: 30.0)
   keep_tapping(tab, spot, count, gap)
