@@ -1,7 +1,9 @@
 import codec
 import sha256
 import test_tabs { BrowserTab, css, open_tab, role, wait }
-import ../playing { go_on, hoard, offered, open_myth, saved_code, stir, take_turn }
+import ../playing {
+  go_on, hoard, middle_of, offered, open_myth, open_on_phone, saved_code, stir, take_turn, tap_at,
+}
 import ../rules/myth { myth_of }
 
 with test_tabs
@@ -320,4 +322,51 @@ test "gods who have lost a refused name can be named again, in the same sea" {
   expect tells_of(tab, "Pakkeko", "Yennira")
   name_gods(tab, "Tiamat", "Apsu")
   expect saved_code(tab) == "4242.Tiamat.Apsu-"
+}
+
+test "two taps on Churn your own don't lose your gods' names" {
+  set_time_limit(2m)
+  gap = each(450ms, 550ms)
+  tab = open_on_phone("4242.Tiamat.Apsu-")
+  tab.visit("/?myth=3-bw4l78eqghsxwg74lqhsb")
+  spot = middle_of(tab, "Churn your own")
+  tap_at(tab, spot)
+  wait(gap)
+  tap_at(tab, spot)
+  expect saved_code(tab) == "4242.Tiamat.Apsu-"
+
+  // Stet itself drops a second tap for half a second, so only the slower one reaches New sea.
+  if gap < 500ms {
+    wait(1s)
+    tab.tap("New sea")
+  }
+
+  expect saved_code(tab) == "4242.Tiamat.Apsu-" and tab.is_visible("Begin a new sea?")
+  tab.tap("Cancel")
+  expect saved_code(tab) == "4242.Tiamat.Apsu-" and tells_of(tab, "Tiamat", "Apsu")
+
+  tab.tap("New sea")
+  tab.tap("Let it sink")
+  fresh = myth_of(saved_code(tab))
+  expect fresh.seed != 4242 and fresh.names is none
+  expect tells_of(tab, gods_in(fresh).left.name, gods_in(fresh).right.name)
+}
+
+test "a new sea asks before it loses names that another tab gave" {
+  is_heard = each(false, true)
+  tab = open_myth("4242-")
+  tab.store(:unsent, "myth", "\"4242.Io.Ada-\"", is_heard: is_heard)
+  tab.click("New sea")
+  expect saved_code(tab) == "4242.Io.Ada-" and tells_of(tab, "Io", "Ada")
+
+  // A yes is only about the names that it was asked about.
+  tab.store(:unsent, "myth", "\"4242.Io.Eve-\"", is_heard: is_heard)
+  tab.click("Let it sink")
+  expect saved_code(tab) == "4242.Io.Eve-"
+}
+
+test "a new sea doesn't ask if the gods have their invented names" {
+  tab = open_myth(each("4242-", "4242.Cows.Apsu-"))
+  tab.click("New sea")
+  expect not tab.is_visible("Let it sink") and myth_of(saved_code(tab)).seed != 4242
 }
