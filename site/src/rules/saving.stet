@@ -61,6 +61,13 @@ pub fn save_new_sea(edit saved: Text, seed: u32, given_up: Myth?) -> Bool {
     if is_saved_as(old saved, was) { result == (was.choices().is_empty() or given_up == was) }
   }
 
+  // Whatever someone has put into the saved myth is still there, unless they gave it up.
+  claim every was: Myth {
+    if is_saved_as(old saved, was) and was != Myth(was.seed) and given_up != was {
+      saved == old saved
+    }
+  }
+
   claim if from_saved(old saved) is none { result }
 
   if from_saved(saved) is some(newest) and not newest.choices().is_empty() and given_up != newest {
