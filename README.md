@@ -76,7 +76,7 @@ opens a form with the two present names, the left god's first.
 - **A myth that was saved with a plural such as Cows,** before those were refused, goes on with its
   sea and all its choices. Both gods get their invented names back. A link with one is refused.
 - **Gods who have their two invented names** count as never renamed, and their link has no names.
-- **New sea** brings invented names again, and doesn't ask if names are all that would be lost.
+- **New sea** brings invented names again, and asks first if the gods have been named.
 
 ## What sank bears a grudge
 
@@ -137,8 +137,8 @@ in its link.
   the tiles and the bubbles make a choice.
 - Proved: the rule for saving a choice adds just that choice to the myth that the tab was showing,
   and refuses if a different myth has been saved since.
-- Proved: the rule for saving a new sea won't replace a myth that has a choice in it, unless that
-  very myth has been given up, which takes a yes to a question.
+- Proved: the rule for saving a new sea won't replace a myth that has a choice in it, or gods who
+  have been named, unless that very myth has been given up, which takes a yes to a question.
 - Only tested: that the page saves choices, names and new seas by their rules, starting from the
   newest saved code, and that a yes gives up the myth that it was asked about.
 - Only tested: that a reload, a second tab or a browser that was killed shows what was saved.
@@ -221,8 +221,8 @@ Nothing about the picture is proved. Tests read back a few of its pixels.
   several if need be.
 - The fish rise in the first two turns and the birds in the last. The rest is chance.
 - **New sea** starts another myth, in which everything can rise again and every name is free. It asks
-  first, unless nothing has been chosen yet in any tab. If another tab chooses while the question is
-  open, a yes sinks nothing, and a notice says why.
+  first if something has been chosen or the gods have been named, in any tab. If another tab does
+  either while the question is open, a yes sinks nothing, and a notice says why.
 - **Something stirs below** isn't a choice, and isn't saved. The keepsakes go while its question
   shows, and a reload before the first offering brings them back.
 - A jealous thing's name is explained like any other, by the two things most like it and the features

@@ -201,7 +201,7 @@ body { background: var(--night); color: var(--ink) }
   .hoard { order: 1; justify-content: center; width: 100% }
   .hoard li { flex: 0 1 1.65rem }
 
-  /* The button is kept well away from New sea, which would lose the names without asking. */
+  /* The button is kept well away from New sea, so that a finger doesn't get one for the other. */
   .masthead:has(.name-gods) h1 { min-width: calc(100% - 7rem) }
   .masthead:has(.name-gods) .hoard { order: 2; flex: 1 1 8rem }
   .name-gods { order: 1; margin-block: -0.1rem -0.2rem }

@@ -74,7 +74,7 @@ pub fn name_gods(asked_about: Myth, names: GodNames) -> Bool {
   @saved.change(newest => save_names(edit newest, asked_about, given))
 }
 
-// Returns false if something has been chosen in the saved myth, whether or not this tab has heard,
+// Returns false if the saved myth has a choice or names in it, whether or not this tab has heard,
 // unless that very myth has been `given_up`.
 pub fn begin_new_sea(given_up: Myth?) -> Bool {
   seed = new_seed()

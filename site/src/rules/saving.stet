@@ -53,12 +53,12 @@ pub fn save_names(edit saved: Text, shown: Myth, names: GodNames?) -> Bool {
   true
 }
 
-// Saves a new sea, unless that would lose a choice that nobody has agreed to lose. `given_up` is
-// the myth that someone was asked about, and let sink.
+// Saves a new sea, unless that would lose a choice or names that nobody has agreed to lose.
+// `given_up` is the myth that someone was asked about, and let sink.
 pub fn save_new_sea(edit saved: Text, seed: u32, given_up: Myth?) -> Bool {
   claim saved == if result { code_of(seed, none, []) } else { old saved }
   claim every was: Myth {
-    if is_saved_as(old saved, was) { result == (was.choices().is_empty() or given_up == was) }
+    if is_saved_as(old saved, was) { result == ((was.choices().is_empty() and was.names is none) or given_up == was) }
   }
 
   // Whatever someone has put into the saved myth is still there, unless they gave it up.
@@ -70,8 +70,8 @@ pub fn save_new_sea(edit saved: Text, seed: u32, given_up: Myth?) -> Bool {
 
   claim if from_saved(old saved) is none { result }
 
-  if from_saved(saved) is some(newest) and not newest.choices().is_empty() and given_up != newest {
-    return false
+  if from_saved(saved) is some(newest) and given_up != newest {
+    if not newest.choices().is_empty() or newest.names is not none { return false }
   }
 
   saved = Myth(seed).code()

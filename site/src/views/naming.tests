@@ -129,7 +129,7 @@ test "the form says which name won't do and why, and neither changes" {
   expect filled_in(tab) == ["Pakkeko", "Yennira"] and tab.count(css(".field-error")) == 0
 }
 
-test "one name can be changed alone, and a new sea loses it without asking" {
+test "one name can be changed alone, and a new sea loses it only after a yes" {
   tab = open_myth("3-")
   tab.click("Name the gods")
   tab.type("The right god", "Ada")
@@ -140,8 +140,10 @@ test "one name can be changed alone, and a new sea loses it without asking" {
   )
 
   tab.click("New sea")
+  expect saved_code(tab) == "3.Pakkira.Ada-"
+  tab.click("Let it sink")
   fresh = myth_of(saved_code(tab))
-  expect not tab.is_visible("Let it sink") and fresh.seed != 3 and fresh.names is none
+  expect fresh.seed != 3 and fresh.names is none
   expect tells_of(tab, gods_in(fresh).left.name, gods_in(fresh).right.name)
 }
 
