@@ -21,14 +21,6 @@ It's written in Stet, whose pages are experimental, and it has been tried only i
     stet test --thorough --scripts    # needs Chromium, and Python for the script in test/
     stet release                      # writes the site to site/dist
 
-## An open question
-
-**May a god be called Pearl, or Moon?** The ticket for naming the gods allows any word of 2 to 12
-letters, but the narrator would then say "Moon" in the first verse, and the brief says that it never
-names a creatable thing before that's kept. The brief's rule wins, so the form refuses the narrator's
-own nouns for the 36 things, single or plural, and Goose and Geese. That turns away some real
-people's names. Words that only hint at a thing, such as Sunny, Luna, Robin or Snake, are allowed.
-
 ## Settled limits
 
 1. **Only the name on a thing's card sinks with it.** Its later names stay free, since keeping them
@@ -44,6 +36,12 @@ people's names. Words that only hint at a thing, such as Sunny, Luna, Robin or S
    edit by hand, or a later version of the page, could leave one.
 6. **Someone who taps slowly does choose.** The page can't know what a tap meant, so it goes by the
    rule below. Taps in one place that are 0.75 s apart or more will choose what comes up under them.
+7. **A god can't be called Pearl, Moon or River,** though real people are, since the narrator would
+   name a thing before it's kept. Words that only hint at a thing or contain its name, such as Sunny,
+   Luna, Robin, Snake or Wolfgang, are allowed.
+8. **Some words come round again.** A kept thing's card name may rise again as another thing. Two
+   cards may have the same words swapped, as "the churn gods" and "the god churns" do in sea 755726.
+   "For once" may be said twice. Mending those would change the stories behind shared links.
 
 ## When a press chooses
 
