@@ -58,7 +58,9 @@ pub fn save_names(edit saved: Text, shown: Myth, names: GodNames?) -> Bool {
 pub fn save_new_sea(edit saved: Text, seed: u32, given_up: Myth?) -> Bool {
   claim saved == if result { code_of(seed, none, []) } else { old saved }
   claim every was: Myth {
-    if is_saved_as(old saved, was) { result == ((was.choices().is_empty() and was.names is none) or given_up == was) }
+    if is_saved_as(old saved, was) {
+      result == ((was.choices().is_empty() and was.names is none) or given_up == was)
+    }
   }
 
   // Whatever someone has put into the saved myth is still there, unless they gave it up.
