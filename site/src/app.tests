@@ -230,6 +230,17 @@ test "the myth goes on when it can't be saved" {
   expect saved_code(tab).starts_with("2-b9") and hoard(tab).size == 3
 }
 
+test "a choice that couldn't be saved brings a notice, and is offered again after a reload" {
+  tab = open_myth("2-")
+  tab.set_storage_full(true)
+  go_on(tab)
+  tab.click("Keep the sea gods")
+  expect hoard(tab) == ["fish"] and tab.is_visible("Your changes couldn't be saved on this device.")
+  tab.reload()
+  go_on(tab)
+  expect offered(tab) == ["the shining sea foam", "the sea gods", "the rope churns"]
+}
+
 fn open_older_myth(code: Str) -> BrowserTab {
   tab = open_blank_tab()
   tab.store(:local, "myth", "\"{code}\"")
@@ -260,6 +271,21 @@ test "a saved myth that breaks the rules is set aside" {
   expect tab.is_visible("Turn 1 of 12")
   take_turn(tab, 1)
   expect hoard(tab).size == 1
+}
+
+test "the last sea can be played and saved" {
+  tab = open_myth("4294967295-")
+  expect tab.has_text(css(".verse"), "One was Pakkeko, who")
+  expect tab.has_text(css(".verse"), "The other was Tovoth, who")
+  go_on(tab)
+  expect offered(tab) == ["the rope gods", "the sea gods", "the wandering sky foam"]
+  tab.click("Keep the rope gods")
+  expect hoard(tab) == ["lightning"] and saved_code(tab) == "4294967295-h"
+}
+
+test "a saved myth from beyond the last sea is set aside" {
+  tab = open_myth("4294967296-h")
+  expect tab.is_visible("Turn 1 of 12") and hoard(tab).is_empty()
 }
 
 test "a new sea asks first, and stops a churning that was under way" {

@@ -173,3 +173,18 @@ test "the birds can still be sky fish after they've sunk" {
   expect story.starts_with("The Book of the Sky Fish\n")
   expect story.contains("over them swam a school of sky fish.")
 }
+
+test "the name that one thing was caught under may rise again as another" {
+  verses = story_text("533395-73qxorsihcg9qcxsghri7").split_text("churning\n").list()
+  (third, fourth) = (verses[3], verses[4])
+  expect third.contains("Meshuma caught the churn tortoises.") and third.contains(": trees.")
+  expect fourth.contains("Haddani caught the churn tortoises.") and fourth.contains(": drums.")
+}
+
+test "the narrator says “For once” each time that the usual thing is used" {
+  story = story_text("951138-bschip4egkvabhsagcp4k")
+  [_, first, second] = story.split_text("For once, you would have been right.").list()
+    else panic("it's said just twice")
+  expect first.starts_with(" The lover came with the flowers.")
+  expect second.starts_with(" The answer was learned from the birds.")
+}

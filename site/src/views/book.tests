@@ -1,5 +1,5 @@
 import test_tabs { BrowserTab, css, open_tab, wait }
-import ../playing { go_on, open_myth, stir, take_turn }
+import ../playing { go_on, offered, open_myth, stir, take_turn }
 
 with test_tabs
 
@@ -42,6 +42,15 @@ test "the glossary doesn't give the fish the name that the birds sank under" {
   tab.click("Words")
   expect tab.texts(css(".lost .coined")).filter(name => name.ends_with("rain whales"))
     == ["shining rain whales"]
+}
+
+test "a sunk thing's later name doesn't sink with it, and may rise on another card" {
+  tab = open_myth("161-v")
+  tab.click("Words")
+  expect tab.texts(css(".lost .coined")) == ["sea mushrooms", "sky god"]
+  later = open_myth("161-v4")
+  go_on(later)
+  expect offered(later) == ["the singing mushroom foam", "the sea mushroom", "the sea foam"]
 }
 
 fn marked(tab: BrowserTab) -> List<Text> { tab.texts(css(".lost li:has(.mark) .coined")) }

@@ -1,5 +1,6 @@
 import test_tabs { becomes_true, css, open_tab, wait }
-import ../playing { go_on, hoard, offered, open_myth }
+import ../playing { go_on, hoard, offered, open_myth, saved_code }
+import ../rules/myth { myth_of }
 
 with test_tabs
 
@@ -34,6 +35,22 @@ test "a link to a myth's earlier turn can't be used to get back what sank" {
   tab.visit("/?myth=2-")
   expect hoard(tab) == ["fish"]
   expect tab.is_visible("That link doesn't hold a whole myth, so here is your own sea.")
+}
+
+test "a link may have other parameters, which aren't passed on" {
+  tab = open_myth("2-b")
+  tab.visit("/?utm_source=x&myth={finished}&ref=y")
+  expect hoard(tab) == myth_of(finished).sea.kept.map(thing => Text(thing.name))
+  tab.click("Copy a link")
+  link = tab.copied() else panic("nothing was copied")
+  expect link.ends_with("/?myth={finished}") and saved_code(tab) == "2-b"
+}
+
+test "a link with nothing in it is refused" {
+  tab = open_myth("2-b")
+  tab.visit("/?myth=")
+  expect tab.is_visible("That link doesn't hold a whole myth, so here is your own sea.")
+  expect hoard(tab) == ["fish"]
 }
 
 test "a link opens with no offerings or with three that could have been made" {

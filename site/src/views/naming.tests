@@ -308,6 +308,17 @@ test "a myth that was saved with a god called Cows goes on, under its invented n
   expect saved_code(tab) == "4242-9w"
 }
 
+test "a refused name stays out of the link, and stays saved until the next choice" {
+  code = "4242.Apsu.Fishes-5bc6hgy8v1325231v8"
+  tab = open_myth(code)
+  expect copied(tab, "Copy a link").ends_with("?myth=4242-5bc6hgy8v1325231v8")
+  expect saved_code(tab) == code
+  tab.click("Something stirs below")
+  wait(1s)
+  tab.click("tigers")
+  expect saved_code(tab) == "4242-5bc6hgy8v1325231v86"
+}
+
 test "a tab that hasn't heard of a myth with a god called Cows saves nothing over it" {
   set_time_limit(2m)
   button = each("Keep the curd gods", "Save the names", "New sea")

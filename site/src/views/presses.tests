@@ -79,6 +79,50 @@ test "a grab at the rope doesn't keep the bubble that rises under it" {
   expect saved_code(tab) == "2-"
 }
 
+test "a right click neither churns nor keeps" {
+  tab = open_myth("2-")
+  tab.right_click(css("canvas"))
+  wait(2s)
+  expect tab.is_enabled("Churn the sea")
+  go_on(tab)
+  tab.right_click("Keep the sea gods")
+  expect saved_code(tab) == "2-"
+}
+
+test "a press that slides from one card to another keeps nothing" {
+  tab = open_myth("2-")
+  go_on(tab)
+  tab.hover("Keep the sea gods")
+  tab.pointer_down()
+  tab.hover("Keep the rope churns")
+  tab.pointer_up()
+  expect saved_code(tab) == "2-"
+}
+
+test "a long press on a card keeps it, but only as it's lifted" {
+  tab = open_myth("2-")
+  go_on(tab)
+  tab.hover("Keep the sea gods")
+  tab.pointer_down()
+  wait(3s)
+  expect saved_code(tab) == "2-"
+  tab.pointer_up()
+  expect saved_code(tab) == "2-b"
+}
+
+test "a finger elsewhere doesn't change whether the mouse's press on a bubble began in time" {
+  is_in_time = each(false, true)
+  tab = open_as_it_appears(:bubble)
+  if is_in_time { wait(1s) }
+  point_at(tab, :bubble)
+  tab.pointer_down()
+  wait(1s)
+  tab.finger_down(css("h1"), 5.0, 5.0)
+  wait(1s)
+  tab.pointer_up()
+  expect saved_code(tab) == if is_in_time { "2-x" } else { "2-" }
+}
+
 // The claim about who may choose would let the cards or the tiles do it on a timer.
 test "a choice that's left alone is never made" {
   control = each(Control.card, Control.tile, Control.offering)
