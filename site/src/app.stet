@@ -3,7 +3,7 @@ import widgets/dialog
 import widgets/toasts
 import ./game
 import ./presses
-import ./rules/myth
+import ./rules/codes
 import ./rules/words
 import ./views/book { Book }
 import ./views/dock { Dock }
@@ -19,7 +19,7 @@ claim never uses words.words_for except [words.Lexicon.say]
 claim never uses words.true_words except [words.words_for, words.is_narrators_noun]
 
 // Only a link is read strictly. Reading the saved myth that way could lose its choices.
-claim never uses myth.from_code except [game.finished_myth, myth.from_saved]
+claim never uses codes.from_link except [game.finished_myth]
 
 // Only a choice, a naming or New sea writes the saved myth, each by a rule that looks at what's
 // there.

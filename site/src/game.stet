@@ -4,9 +4,10 @@ import storage
 import tab
 import ./phases { Phase, churning_time, glancing_time, rising_time, settling_time }
 import ./presses
+import ./rules/codes { from_link, from_saved }
 import ./rules/god_names { GodNames }
 import ./rules/grudges { known_grudges }
-import ./rules/myth { Myth, from_code, from_saved }
+import ./rules/myth { Myth }
 import ./rules/saving { save_choice, save_names, save_new_sea }
 import ./rules/things { Thing }
 import ./story/gods { gods_in, unless_invented }
@@ -36,7 +37,7 @@ pub live story = story_of(@myth, is_asking: @phase == :asking)
 pub live grudges = known_grudges(@myth, @phase == :asking)
 
 fn finished_myth(code: Str) -> Myth? {
-  found = try from_code(code)
+  found = try from_link(code)
   if found.is_finished() { found } else { none }
 }
 

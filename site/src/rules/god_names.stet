@@ -10,13 +10,13 @@ pub type GodName = Text
 
 pub data GodNames { left: GodName, right: GodName } where left != right
 
-// Older versions of the page refused only the narrator's own nouns, and may have saved any of
-// these.
-type OlderName = Text
+// Any name that an older version of the page took, when it refused only the narrator's own nouns.
+// Nearly all of these are still allowed.
+type OnceAllowedName = Text
   where 2 <= it.size <= 12 and is_capitalized_word(it) and not is_narrators_noun(it.lower_ascii())
 
-// Two such names, which the gods can no longer have.
-pub data OutdatedNames { left: OlderName, right: OlderName }
+// Two names that such a version may have saved, though one or both would be refused today.
+pub data NowRefusedPair { left: OnceAllowedName, right: OnceAllowedName }
   where left != right
     and (names_a_creatable_thing(left.lower_ascii())
       or names_a_creatable_thing(right.lower_ascii()))
@@ -39,9 +39,9 @@ pub fn GodNames.from_written(left: Str, right: Str) -> GodNames? {
   GodNames { left: try GodName.of(left), right: try GodName.of(right) }
 }
 
-pub fn are_outdated(left: Str, right: Str) -> Bool {
-  claim every names: OutdatedNames {
-    if names.left == left and names.right == right { result }
+pub fn is_now_refused(left: Str, right: Str) -> Bool {
+  claim every pair: NowRefusedPair {
+    if pair.left == left and pair.right == right { result }
   }
 
   claim every names: GodNames {
@@ -49,8 +49,8 @@ pub fn are_outdated(left: Str, right: Str) -> Bool {
   }
 
   left != right
-    and OlderName.of(left) is not none
-    and OlderName.of(right) is not none
+    and OnceAllowedName.of(left) is not none
+    and OnceAllowedName.of(right) is not none
     and GodNames.from_written(left, right) is none
 }
 

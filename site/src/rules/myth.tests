@@ -1,3 +1,5 @@
+import ./codes { from_link }
+
 // The myth after choosing the option at each of these places, counting round if there are fewer.
 pub fn myth_after(seed: u32, picks: [u8], names: GodNames? = none) -> Myth {
   var myth = Myth(seed, names: names)
@@ -10,7 +12,7 @@ pub fn myth_after(seed: u32, picks: [u8], names: GodNames? = none) -> Myth {
   myth
 }
 
-pub fn myth_of(code: Str) -> Myth { from_code(code) else panic("{code} is a myth") }
+pub fn myth_of(code: Str) -> Myth { from_link(code) else panic("{code} is a myth") }
 
 test "a myth is twelve turns, six needs and three offerings" (seed: u32, picks: [u8; 21]) {
   for turn in 0..12 {
@@ -46,66 +48,10 @@ test "an offering is something that was kept and hasn't served, and there's no f
   expect myth_of(code).options() == [Thing.fish, :sun, :tigers, :lightning, :rain, :bells]
   expect myth_of("{code}6hb").offerings == [Thing.tigers, :lightning, :fish]
   expect myth_of("{code}6hb").sea == myth_of(code).sea
-  for added in ["66b", "5hb", "9hb", "6hbc"] { expect from_code("{code}{added}") is none }
+  for added in ["66b", "5hb", "9hb", "6hbc"] { expect from_link("{code}{added}") is none }
 }
 
 test "the people can't use what sank, what was there at first, or one thing twice" {
   var myth = myth_after(7, [0; 13])
   for thing in [myth.sea.sunk[0], Thing.rope, myth.used[0]] { expect not myth.choose(thing) }
 }
-
-test "a myth comes back from its code" (seed: u32, picks: List<u8>) {
-  myth = myth_after(seed, picks)
-  expect from_code(myth.code()) == myth
-}
-
-test "a myth comes back from its code with its gods' names" (seed: u32, picks: List<u8>) {
-  names = GodNames { left: "Io", right: "Quetzalcoatl" }
-  myth = myth_after(seed, picks, names: names)
-  expect from_code(myth.code()) == myth and myth.names == names
-  expect myth.code() == myth_after(seed, picks).code().replace("-", ".Io.Quetzalcoatl-")
-}
-
-test "a code is refused if the form couldn't have given its names" {
-  expect from_code("7.Io.Ada-i") is not none
-  for names in [
-    "", ".", "Io", "Io.", ".Ada", "Io.Io", "Io.Q", "Io.Quetzalcoatls", "io.Ada", "Io.ADA", "Io.R2",
-    "Io.[left]", "[.Ada", "Io. Ada", "Io.Zoë", "Io.Ada.Eve", "Io.Jo-Ann", "Moon.Ada", "Io.Birds",
-  ] {
-    expect from_code("7.{names}-i") is none
-  }
-}
-
-test "a saved myth whose names are now refused keeps its sea and its choices" (
-  seed: u32,
-  picks: List<u8>,
-) {
-  myth = myth_after(seed, picks)
-  for names in ["Cows.Apsu", "Io.Lightnings", "Fishes.Honeys"] {
-    code = myth.code().replace("-", ".{names}-")
-    expect from_saved(code) == myth and from_code(code) is none
-  }
-}
-
-test "a saved myth that no version could have written is still set aside" {
-  for names in [
-    "Cow.Apsu", "Cows.Moon", "Cows.Cows", "cows.Apsu", "Cows.R2", "Cows", "Cows.Io.Ada",
-  ] {
-    expect from_saved("7.{names}-i") is none
-  }
-
-  expect from_saved("7.Cows.Apsu-a") is none and from_saved("7.Cows.Apsu") is none
-}
-
-test "a damaged code is refused" {
-  for code in ["", "7", "x-", "-", "4294967296-", "7-!", "7-é", "7-a"] {
-    expect from_code(code) is none
-  }
-
-  // This tries to keep two things from one offer.
-  expect from_code(myth_after(7, [0]).code() + myth_after(7, [1]).code()[2..]) is none
-  expect from_code(myth_after(7, [0; 18]).code() + "b") is none
-}
-
-// Links that people have shared have to go on meaning the same myth.
-expect myth_after(7, [0; 18]).code() == "7-ivn39rguoe5aivn39r"

@@ -1,7 +1,8 @@
 // The three changes that can be made to the saved myth. `saved` is the newest code, which another
 // tab may have written since this one last heard.
+import ./codes { code_of, from_saved, is_saved_as, to_code }
 import ./god_names { GodNames }
-import ./myth { Myth, code_of, from_saved, is_saved_as }
+import ./myth { Myth }
 import ./things { Thing }
 
 // Saves a choice that was made in the myth that this tab has `shown`. Returns false if the thing
@@ -21,7 +22,7 @@ pub fn save_choice(edit saved: Text, shown: Myth, thing: Thing) -> Bool {
   if from_saved(saved) is some(newest) and newest != shown { return false }
   var next = copy shown
   if not next.choose(thing) { return false }
-  saved = next.code()
+  saved = to_code(next)
   true
 }
 
@@ -49,7 +50,7 @@ pub fn save_names(edit saved: Text, shown: Myth, names: GodNames?) -> Bool {
 
   if not shown.choices().is_empty() { return false }
   if from_saved(saved) is some(newest) and newest != shown { return false }
-  saved = Myth(shown.seed, names: names).code()
+  saved = to_code(Myth(shown.seed, names: names))
   true
 }
 
@@ -76,6 +77,6 @@ pub fn save_new_sea(edit saved: Text, seed: u32, given_up: Myth?) -> Bool {
     if not newest.choices().is_empty() or newest.names is not none { return false }
   }
 
-  saved = Myth(seed).code()
+  saved = to_code(Myth(seed))
   true
 }

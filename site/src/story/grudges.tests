@@ -1,4 +1,5 @@
 // The verses that follow "Ever since".
+import ../rules/codes { to_code }
 import ../rules/grudges { Outcome, jealous_things }
 import ../rules/myth { myth_after, myth_of }
 import ./narrator { Coinage, Span, plain_text }
@@ -145,10 +146,10 @@ test "a verse has the one word that its shared features call for, and not before
   for index, thing in jealous_things(myth) {
     shared = myth.offerings[index].features.count(feature => thing.features.has(feature))
     expected = if shared >= 3 { Outcome.peace } else if shared == 2 { :truce } else { :feud }
-    verse = told(later_verses(myth.code())[index])
+    verse = told(later_verses(to_code(myth))[index])
     expect Outcome.all.filter(outcome => verse.contains(outcome.name)) == [expected]
 
-    asking = later_verses(myth_after(seed, picks[..18 + index]).code(), is_asking: true)
+    asking = later_verses(to_code(myth_after(seed, picks[..18 + index])), is_asking: true)
     expect asking.size == index + 1 and asking[index].paragraphs.size == 2
     expect not Outcome.all.any(outcome => told(asking[index]).contains(outcome.name))
   }

@@ -1,4 +1,4 @@
-import ../rules/myth { from_code, myth_after }
+import ../rules/myth { myth_after, myth_of }
 import ../rules/things { Feature, creatable_things, first_things }
 import ./giveaways { named_in }
 import ./gods { gods_of }
@@ -135,9 +135,7 @@ test "the story tells which thing met each need" {
   }
 }
 
-fn story_text(code: Str) -> Text {
-  story_of(from_code(code) else panic("{code} is a myth")).text()
-}
+fn story_text(code: Str) -> Text { story_of(myth_of(code)).text() }
 
 test "the frogs don't rise under the name that the fish sank under" {
   story = story_text("16642-coqf7hgp0wiafqaihw")

@@ -1,6 +1,7 @@
 // What a screen reader says of the options.
 import test_tabs { BrowserTab, css }
 import ../playing { go_on, open_myth }
+import ../rules/codes { to_code }
 import ../rules/myth { myth_after }
 import ../story/giveaways { named_in }
 
@@ -23,7 +24,7 @@ test "a screen reader gets all that's printed on any option, and no name that's 
   set_time_limit(3m)
   step = each(0, 1, 6, 11, 12, 19)
   myth = myth_after(u32(300 + step), List.filled_by(step, turn => u8(turn * 5 + step)))
-  tab = open_myth(myth.code())
+  tab = open_myth(to_code(myth))
   go_on(tab)
   for place in 1..=myth.options().size {
     option = css(".choice button:nth-child({place})")

@@ -6,6 +6,7 @@ import ../game
 import ../picture/brush { Brush }
 import ../picture/painting { paint }
 import ../picture/scene { Scene }
+import ../rules/codes { to_code }
 
 pub view Keepsakes() {
   <div
@@ -30,7 +31,7 @@ pub view Keepsakes() {
 }
 
 fn link() -> Text {
-  "{window.location.origin}{window.location.pathname}?myth={game.myth.code()}"
+  "{window.location.origin}{window.location.pathname}?myth={to_code(game.myth)}"
 }
 
 fn copy_text(text: Str, what: Str) {

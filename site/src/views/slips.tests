@@ -1,6 +1,7 @@
 // Reads all that the page has to say, in search of the name of a thing that hasn't been kept.
 import test_tabs { BrowserTab, css, role, wait }
 import ../playing { go_on, offered, open_myth, saved_code, stir }
+import ../rules/codes { to_code }
 import ../rules/myth { myth_after }
 import ../rules/things { Thing }
 import ../story/giveaways { named_in }
@@ -26,7 +27,7 @@ test "at every step of many myths, the Story and the Words name only what was ke
   set_time_limit(6m)
   for step in 0..=18 {
     myth = myth_after(u32(100 + step), List.filled_by(step, turn => u8(turn * 5 + step)))
-    tab = open_myth(myth.code())
+    tab = open_myth(to_code(myth))
     expect_both_tabs_name_exactly(tab, myth.sea.kept)
     if step < 18 {
       go_on(tab)
@@ -41,7 +42,7 @@ test "at every step of many myths, the Story and the Words name only what was ke
     }
 
     // Neither reading nor churning is a choice.
-    expect saved_code(tab) == myth.code()
+    expect saved_code(tab) == to_code(myth)
     tab.close()
   }
 }
@@ -50,7 +51,7 @@ test "through the grudges too, the Story and the Words name only what was kept" 
   set_time_limit(3m)
   for step in 18..=21 {
     myth = myth_after(u32(200 + step), List.filled_by(step, turn => u8(turn * 5 + step)))
-    tab = open_myth(myth.code())
+    tab = open_myth(to_code(myth))
     expect_both_tabs_name_exactly(tab, myth.sea.kept)
     if step < 21 {
       if step == 18 { stir(tab) } else { go_on(tab) }
@@ -58,7 +59,7 @@ test "through the grudges too, the Story and the Words name only what was kept" 
       expect_both_tabs_name_exactly(tab, myth.sea.kept)
     }
 
-    expect saved_code(tab) == myth.code()
+    expect saved_code(tab) == to_code(myth)
     tab.close()
   }
 }
@@ -80,7 +81,7 @@ fn explanation_of(tab: BrowserTab, name: Str) -> Text {
 test "an explanation names only what had been kept when its words were said" {
   set_time_limit(3m)
   myth = myth_after(7, [0; 18])
-  tab = open_myth(myth.code())
+  tab = open_myth(to_code(myth))
   var named = Set<Thing>()
   for turn in 0..12 {
     // The first verse is the prologue. A turn's first paragraph ends with the three that rose.
