@@ -28,8 +28,9 @@ claim never uses Storage.set except [game.choose, game.name_gods, game.begin_new
 // No myth is given up without a yes.
 claim before game.begin_new_sea(given_up) { given_up is none or dialog.confirm returned true }
 
-// Only the cards, the tiles and the bubbles make a choice.
+// Only the cards, the tiles and the bubbles make a choice, each by the rules for a press.
 claim never uses game.choose except [dock.Offer, dock.Question, gestures.click]
+claim never uses game.choose except [presses.choose]
 
 task report_broken_link {
   run while game.has_broken_link
@@ -38,11 +39,7 @@ task report_broken_link {
 }
 
 view Page() {
-  <div
-    class="page"
-    on.pointerdown={presses.begin(game.can_choose)}
-    on.pointerup={presses.end(event)}
-  >
+  <div class="page" on.pointerdown={presses.begin()} on.pointerup={presses.end(event)}>
     <Masthead/>
     <main class="world"><Stage/><Dock/></main>
     <Book/>

@@ -1,9 +1,7 @@
 // The myth that's being made, and how far its present step has got.
 import router
 import storage
-import tab
-import ./phases { Phase, churning_time, glancing_time, rising_time, settling_time }
-import ./presses
+import ./phases { Phase, churning_time, settling_time }
 import ./rules/codes { from_link, from_saved }
 import ./rules/god_names { GodNames }
 import ./rules/grudges { known_grudges }
@@ -15,7 +13,6 @@ import ./story/narrator { Narrator }
 import ./story/story { story_of }
 
 pub var phase = Phase.resting
-var are_options_at_rest = false
 
 // Until the first save, the myth is the one that an older version of the page left, or a new one.
 live older = storage.slot("myth", "", area: :local)
@@ -58,12 +55,8 @@ pub fn finish_churning() {
   if @can_churn { @phase = :asking }
 }
 
-pub live can_choose = @phase == :asking and @are_options_at_rest and not @is_visiting
-
-// The options appear under the pointer. So a click chooses nothing if it comes before they can be
-// seen, or if it's from someone who just keeps on clicking.
-pub fn choose(thing: Thing, click: PointerEvent) {
-  if not @can_choose or presses.is_stray(click) { return }
+// Whether a press was meant is for presses.stet to say, and nothing else calls this.
+pub fn choose(thing: Thing) {
   shown = copy @myth
   is_saved = @saved.change(newest => save_choice(edit newest, shown, thing))
   @phase = if is_saved { :settling(shown.options()) } else { :resting }
@@ -96,26 +89,6 @@ task move_on {
   } else if @phase is :settling(_) {
     await sleep(settling_time)
     @phase = :resting
-  }
-}
-
-task let_options_come_to_rest {
-  restart on @phase
-
-  @are_options_at_rest = false
-  if @phase != :asking { return }
-  await sleep_in_sight(if @myth.step() is :churning(_) { rising_time } else { glancing_time })
-  @are_options_at_rest = true
-}
-
-// Sleeps until the page has been showing for this long in all.
-fn sleep_in_sight(time: Duration) {
-  var seen = 0ms
-  while seen < time {
-    await until tab.visible
-    (since, left) = (Clock.monotonic(), time - seen)
-    await race(() => await sleep(left), () => { await until not tab.visible })
-    seen += Clock.monotonic() - since
   }
 }
 

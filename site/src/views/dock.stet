@@ -1,6 +1,7 @@
 // The controls under the picture.
 import icons { Icon }
 import ../game
+import ../presses
 import ../rules/grudges { jealous_things }
 import ../rules/myth { Step }
 import ../rules/sea { turn_count }
@@ -37,7 +38,7 @@ view Offer() {
           class="plain offer"
           aria-label="Keep the {name}"
           aria-describedby="features-{place}"
-          on.click={game.choose(thing, event)}
+          on.click={presses.choose(thing, event)}
         >
           <Figure thing={thing}/>
           <i class="coined">"the {name}"</i>
@@ -70,7 +71,7 @@ view Question(question: Str, jealous: Thing? = none) {
     }
     <div class="tiles">
       for thing in game.myth.options() key thing {
-        <button class="plain tile" on.click={game.choose(thing, event)}>
+        <button class="plain tile" on.click={presses.choose(thing, event)}>
           <Figure thing={thing}/>
           {game.narrator.name(thing)}
         </button>

@@ -3,6 +3,7 @@ import ../game
 import ../picture/bubbles { thing_at }
 import ../picture/geometry { frame_for }
 import ../picture/scene { Hand }
+import ../presses
 import ../rules/things { Thing }
 
 // In the picture's units, a full pull to one side and the whole of one churning.
@@ -14,17 +15,15 @@ data Haul { pointer: Int, start: F64, x: F64, distance: F64 = 0.0 }
 var haul: Haul? = none
 var point: (F64, F64)? = none
 
-// A bubble is kept only by a press that began on it, and not by the end of a haul that raised it.
-var pressed: Thing? = none
-
 pub live hand = Hand {
   hauling: @haul.map(held => ((held.x - held.start) / stroke).clamp(-1.0, 1.0)),
-  pointing_at: bubble_at(@point),
+  pointing_at: if presses.can_choose { bubble_at(@point) } else { none },
 }
 
+// The bubble whose place this is, whether or not it has risen yet.
 fn bubble_at(place: (F64, F64)?) -> Thing? {
   (x, y) = try place
-  if game.can_choose { thing_at(game.myth.sea.offer(), x, y) } else { none }
+  thing_at(game.myth.sea.offer(), x, y)
 }
 
 fn locate(event: PointerEvent) -> (F64, F64) {
@@ -33,7 +32,7 @@ fn locate(event: PointerEvent) -> (F64, F64) {
 
 pub fn press(event: PointerEvent) {
   if event.button != 0 { return }
-  @pressed = bubble_at(locate(event))
+  presses.begin_on(bubble_at(locate(event)))
   (x, _) = locate(event)
   if game.can_churn { @haul = Haul { pointer: event.id, start: x, x } }
 }
@@ -63,7 +62,4 @@ pub fn cancel() { @haul = none }
 
 pub fn leave() { @point = none }
 
-pub fn click(event: PointerEvent) {
-  began_on = @pressed.take() else return
-  if bubble_at(locate(event)) == began_on { game.choose(began_on, event) }
-}
+pub fn click(event: PointerEvent) { presses.choose_bubble(bubble_at(locate(event)), event) }

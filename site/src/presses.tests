@@ -1,10 +1,15 @@
 // The options appear under the pointer, so every way of choosing has to ignore a stray press.
 import test_tabs { BrowserTab, css, wait }
-import ../playing {
-  Spot, go_on, middle_of, on_canvas, open_myth, open_on_phone, saved_code, tap_at,
-}
+import ./playing { Spot, go_on, middle_of, on_canvas, open_myth, open_on_phone, saved_code, tap_at }
 
 with test_tabs
+
+const first_tap = Tap { ms: 1000.0, x: 100.0, y: 200.0 }
+
+expect first_tap.repeats(first_tap)
+expect Tap { ms: 1749.0, x: 76.0, y: 232.0 }.repeats(first_tap)
+expect not Tap { ..first_tap, ms: 1750.0 }.repeats(first_tap)
+expect not Tap { ..first_tap, x: 130.0, y: 170.0 }.repeats(first_tap)
 
 // Each control's myth, and how long it takes to appear and then to come to rest.
 table Control | code: Str                  | appears_after: Duration | rests_after: Duration {
