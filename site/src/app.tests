@@ -1,7 +1,10 @@
-import test_tabs { BrowserTab, css, open_blank_tab, open_tab, role, wait }
+import test_tabs { BrowserTab, css, open_blank_tab, open_tab, wait }
 import ./art/animals
-import ./playing { go_on, hoard, offered, open_myth, saved_code, take_turn }
+import ./playing {
+  go_on, hoard, offered, open_myth, open_page, save_elsewhere, saved_code, take_turn, tells_of,
+}
 import ./rules/things { Thing }
+import ./samples { churned, sky_fish }
 import ./story/giveaways { named_in }
 
 with test_tabs
@@ -55,7 +58,7 @@ test "through a whole myth, nothing but the title names what hasn't been kept" {
 }
 
 test "the people are offered what was kept, less what they've used" {
-  tab = open_myth("7-ivn39rguoe5a")
+  tab = open_myth(churned)
   tab.click("Let the gods rest")
   expect tab.is_visible("What will they cook over?") and tab.texts(css(".tile")) == hoard(tab)
   wait(500ms)
@@ -70,7 +73,7 @@ test "the people are offered what was kept, less what they've used" {
 }
 
 test "a double click on the way to a choice doesn't make the choice" {
-  tab = open_myth("7-ivn39rguoe5a")
+  tab = open_myth(churned)
   (dock, button) = (tab.bounding_box(css(".dock")), tab.bounding_box("Let the gods rest"))
 
   // This point is on the button, and then on one of the tiles that take its place.
@@ -96,26 +99,26 @@ test "someone who keeps on clicking through the churning doesn't keep the card t
 }
 
 test "the second half of a slow double click doesn't choose for the people" {
-  tab = open_myth("7-ivn39rguoe5a")
+  tab = open_myth(churned)
   tab.click("Let the gods rest")
   wait(450ms)
   tab.fire_event("wolves", "click", detail: "2")
-  expect saved_code(tab) == "7-ivn39rguoe5a"
+  expect saved_code(tab) == churned
 }
 
 test "a tile takes no press in its first moment" {
-  tab = open_myth("7-ivn39rguoe5a")
+  tab = open_myth(churned)
   tab.press("enter")
   wait(350ms)
   tab.click("birds")
-  expect saved_code(tab) == "7-ivn39rguoe5a"
+  expect saved_code(tab) == churned
   wait(100ms)
   tab.click("wolves")
-  expect saved_code(tab) == "7-ivn39rguoe5a9"
+  expect saved_code(tab) == "{churned}9"
 }
 
 test "pressing on while a choice settles doesn't hurry the next one" {
-  tab = open_myth("7-ivn39rguoe5a")
+  tab = open_myth(churned)
   go_on(tab)
   tab.click("wolves")
   tab.press("enter")
@@ -135,8 +138,7 @@ test "the keyboard is enough, and pressing Enter once too often sinks nothing" {
 }
 
 test "a reload brings back nothing that sank, and doesn't change what's about to rise" {
-  tab = open_tab("/")
-  tab.set_frame_rate(2)
+  tab = open_page()
   take_turn(tab, 1)
   go_on(tab)
   (story, offer) = (tab.texts(css(".verse")), offered(tab))
@@ -161,8 +163,7 @@ test "the name on a card sinks with it, and a reload doesn't bring it back" {
 
 test "what sinks in one tab is no longer offered in another" {
   first = open_myth("2-")
-  second = open_tab("/")
-  second.set_frame_rate(2)
+  second = open_page()
   go_on(first)
   go_on(second)
   first.click("Keep the sea gods")
@@ -172,15 +173,10 @@ test "what sinks in one tab is no longer offered in another" {
   expect offered(second) == ["the singing fish churns", "the red fish god", "the rope gods"]
 }
 
-// A tab that's frozen, or just a moment behind, hasn't heard of another's save.
-fn save_unheard(tab: BrowserTab, code: Str) {
-  tab.store(:unsent, "myth", "\"{code}\"", is_heard: false)
-}
-
 test "a choice is refused if another tab chose a moment earlier, and this one catches up" {
   tab = open_myth("2-")
   go_on(tab)
-  save_unheard(tab, "2-b")
+  save_elsewhere(tab, "2-b", is_heard: false)
   tab.click("Keep the rope churns")
   expect saved_code(tab) == "2-b" and hoard(tab) == ["fish"] and tab.is_enabled("Churn the sea")
   take_turn(tab, 1)
@@ -188,17 +184,16 @@ test "a choice is refused if another tab chose a moment earlier, and this one ca
 }
 
 test "a choice doesn't bring back a myth that another tab has just let sink" {
-  tab = open_myth("7-ivn39rguoe5a")
+  tab = open_myth(churned)
   go_on(tab)
-  save_unheard(tab, "2-")
+  save_elsewhere(tab, "2-", is_heard: false)
   tab.click("wolves")
   expect saved_code(tab) == "2-" and tab.is_visible("Turn 1 of 12")
 }
 
 test "of two tabs that are asking at once, the first to choose has its way" {
   set_time_limit(2m)
-  tabs = [open_tab("/"), open_tab("/")]
-  for tab in tabs { tab.set_frame_rate(2) }
+  tabs = [open_page(), open_page()]
 
   // The first choice of all is saved over nothing, and the two tabs have different seas until then.
   var code = ""
@@ -275,8 +270,7 @@ test "a saved myth that breaks the rules is set aside" {
 
 test "the last sea can be played and saved" {
   tab = open_myth("4294967295-")
-  expect tab.has_text(css(".verse"), "One was Pakkeko, who")
-  expect tab.has_text(css(".verse"), "The other was Tovoth, who")
+  expect tells_of(tab, "Pakkeko", "Tovoth")
   go_on(tab)
   expect offered(tab) == ["the rope gods", "the sea gods", "the wandering sky foam"]
   tab.click("Keep the rope gods")
@@ -312,7 +306,7 @@ test "a new sea doesn't ask while nothing has been chosen" {
 
 test "a new sea asks before it loses a choice that this tab hasn't heard of" {
   tab = open_myth("2-")
-  save_unheard(tab, "2-b")
+  save_elsewhere(tab, "2-b", is_heard: false)
   tab.click("New sea")
   expect saved_code(tab) == "2-b" and tab.is_visible("Let it sink")
   tab.click("Cancel")
@@ -321,11 +315,11 @@ test "a new sea asks before it loses a choice that this tab hasn't heard of" {
 
 test "a yes to a new sea doesn't sink what another tab has made since the question" {
   set_time_limit(2m)
-  for (code, kept_count) in [("3-bw4l78eqghsxwg74lq", 12), ("2-by", 2)] {
+  for (code, kept_count) in [(sky_fish, 12), ("2-by", 2)] {
     for is_heard in [false, true] {
       tab = open_myth("2-b")
       tab.click("New sea")
-      tab.store(:unsent, "myth", "\"{code}\"", is_heard: is_heard)
+      save_elsewhere(tab, code, is_heard: is_heard)
       tab.click("Let it sink")
       expect saved_code(tab) == code and hoard(tab).size == kept_count
       expect tab.is_visible("Another tab has changed this world, so it hasn't sunk.")
@@ -340,7 +334,7 @@ test "a yes to a new sea doesn't sink what another tab has made since the questi
 
 test "a yes sinks the myth that a tab catches up with as it asks" {
   tab = open_myth("2-")
-  save_unheard(tab, "2-b")
+  save_elsewhere(tab, "2-b", is_heard: false)
   tab.click("New sea")
   expect hoard(tab) == ["fish"]
   tab.click("Let it sink")
@@ -358,10 +352,7 @@ test "a yes sinks a myth whose last choice couldn't be saved" {
 
 test "every kind of screen fits a phone, with its controls in sight" {
   set_time_limit(2m)
-  for code in [
-    "2-", "6-kjmrwlftz8g2", "3-bw4l78eqghsxwg74lq", "3-bw4l78eqghsxwg74lqh",
-    "3-bw4l78eqghsxwg74lqhsb",
-  ] {
+  for code in ["2-", "6-kjmrwlftz8g2", sky_fish, "{sky_fish}h", "{sky_fish}hsb"] {
     tab = open_myth(code)
     tab.resize(360, 740)
     if tab.count(css(".onward")) > 0 { go_on(tab) }

@@ -1,6 +1,10 @@
 // The options appear under the pointer, so every way of choosing has to ignore a stray press.
 import test_tabs { BrowserTab, css, wait }
-import ./playing { Spot, go_on, middle_of, on_canvas, open_myth, open_on_phone, saved_code, tap_at }
+import ./playing {
+  Spot, click_at, click_here, click_in_picture, go_on, middle_of, on_canvas, open_myth,
+  open_on_phone, point_in_picture, save_elsewhere, saved_code, tap_at,
+}
+import ./samples { churned, needs_met }
 
 with test_tabs
 
@@ -12,11 +16,11 @@ expect not Tap { ..first_tap, ms: 1750.0 }.repeats(first_tap)
 expect not Tap { ..first_tap, x: 130.0, y: 170.0 }.repeats(first_tap)
 
 // Each control's myth, and how long it takes to appear and then to come to rest.
-table Control | code: Str                  | appears_after: Duration | rests_after: Duration {
-  card        | "2-"                       | 1400ms                  | 750ms
-  bubble      | "2-"                       | 1400ms                  | 750ms
-  tile        | "7-ivn39rguoe5a"           | 0ms                     | 400ms
-  offering    | "4242-5bc6hgy8v1325231v86" | 0ms                     | 400ms
+table Control | code: Str      | appears_after: Duration | rests_after: Duration {
+  card        | "2-"           | 1400ms                  | 750ms
+  bubble      | "2-"           | 1400ms                  | 750ms
+  tile        | churned        | 0ms                     | 400ms
+  offering    | "{needs_met}6" | 0ms                     | 400ms
 }
 
 fn open_as_it_appears(control: Control) -> BrowserTab {
@@ -27,22 +31,16 @@ fn open_as_it_appears(control: Control) -> BrowserTab {
   tab
 }
 
-fn point_at(tab: BrowserTab, control: Control) {
+fn point_at_control(tab: BrowserTab, control: Control) {
   if control != :bubble { return tab.hover(css(".choice button:last-child")) }
-  (x, y) = on_canvas(tab, 805.0, 650.0)
-  tab.point_at(css("canvas"), x, y)
-}
-
-fn click(tab: BrowserTab) {
-  tab.pointer_down()
-  tab.pointer_up()
+  point_in_picture(tab, 805.0, 650.0)
 }
 
 // A click on the title comes first, so that this one isn't part of a run.
 fn click_afresh(tab: BrowserTab, control: Control) {
   tab.click(css("h1"))
-  point_at(tab, control)
-  click(tab)
+  point_at_control(tab, control)
+  click_here(tab)
 }
 
 test "no control takes a click until it has come to rest, and then it does" {
@@ -77,7 +75,7 @@ test "no button takes a later click in a row, however long it has been there" {
 
 test "a grab at the rope doesn't keep the bubble that rises under it" {
   tab = open_as_it_appears(:bubble)
-  point_at(tab, :bubble)
+  point_at_control(tab, :bubble)
   tab.pointer_down()
   wait(2s)
   tab.pointer_up()
@@ -119,7 +117,7 @@ test "a finger elsewhere doesn't change whether the mouse's press on a bubble be
   is_in_time = each(false, true)
   tab = open_as_it_appears(:bubble)
   if is_in_time { wait(1s) }
-  point_at(tab, :bubble)
+  point_at_control(tab, :bubble)
   tab.pointer_down()
   wait(1s)
   tab.finger_down(css("h1"), 5.0, 5.0)
@@ -147,11 +145,6 @@ fn top_of(tab: BrowserTab, control: Control) -> Spot {
 
   box = tab.bounding_box(css(".choice button:last-child"))
   Spot { x: (box.x + box.width / 2.0).round(), y: (box.y + 10.0).round() }
-}
-
-fn click_at(tab: BrowserTab, spot: Spot) {
-  tab.point_at(css("html"), spot.x, spot.y)
-  click(tab)
 }
 
 type Pointer = mouse | finger
@@ -200,7 +193,7 @@ test "a press that closes a dialog from outside is one of a run too" {
   wait(1s)
   form = tab.bounding_box(css(".naming"))
   tab.point_at(css(".naming"), top.x - form.x, top.y - form.y)
-  click(tab)
+  click_here(tab)
   wait(600ms)
   expect not tab.is_visible("Save the names")
   click_at(tab, top)
@@ -243,7 +236,7 @@ test "no button takes a press that began before it came to rest, however long it
   set_time_limit(2m)
   control = each(Control.card, Control.tile, Control.offering)
   tab = open_as_it_appears(control)
-  point_at(tab, control)
+  point_at_control(tab, control)
   tab.pointer_down()
   wait(2s)
   tab.pointer_up()
@@ -257,7 +250,7 @@ test "a key chooses even in the middle of a run of presses" {
   keep_tapping(tab, top_of(tab, control), 3, 500ms)
 
   // This one slides off the button, so it has no click.
-  point_at(tab, control)
+  point_at_control(tab, control)
   tab.pointer_down()
   tab.hover(css("#question"))
   tab.pointer_up()
@@ -304,14 +297,13 @@ test "tapping away at Churn the sea keeps nothing" {
 }
 
 test "two taps on Something stirs below make no offering" {
-  code = "4242-5bc6hgy8v1325231v8"
-  tab = open_on_phone(code)
+  tab = open_on_phone(needs_met)
   spot = middle_of(tab, "Something stirs below", right: 30.0)
   keep_tapping(tab, spot, 2, 500ms)
-  expect saved_code(tab) == code
+  expect saved_code(tab) == needs_met
   wait(1s)
   tap_at(tab, spot)
-  expect saved_code(tab).size == code.size + 1
+  expect saved_code(tab).size == needs_met.size + 1
 }
 
 test "back from another tab, a click on the bare rope doesn't keep what has yet to rise" {
@@ -322,12 +314,10 @@ test "back from another tab, a click on the bare rope doesn't keep what has yet 
   wait(5s)
   tab.show()
   wait(100ms)
-  (x, y) = on_canvas(tab, 805.0, 690.0)
-  tab.point_at(css("canvas"), x, y)
-  click(tab)
+  click_in_picture(tab, 805.0, 690.0)
   expect saved_code(tab) == "2-"
   wait(2s)
-  click(tab)
+  click_here(tab)
   expect saved_code(tab) == "2-x"
 }
 
@@ -368,10 +358,10 @@ test "the time that one choice was seen for doesn't count toward the next" {
   tab = open_as_it_appears(:card)
   wait(700ms)
   tab.hide()
-  tab.store(:unsent, "myth", "\"7-ivn39rguoe5a\"")
+  save_elsewhere(tab, churned)
   tab.show()
   tab.click("Let the gods rest")
   wait(350ms)
   click_afresh(tab, :tile)
-  expect saved_code(tab) == "7-ivn39rguoe5a"
+  expect saved_code(tab) == churned
 }

@@ -1,3 +1,4 @@
+import ../samples { with_names }
 import ./myth { myth_after }
 
 test "a myth comes back from its code" (seed: u32, picks: List<u8>) {
@@ -9,7 +10,7 @@ test "a myth comes back from its code with its gods' names" (seed: u32, picks: L
   names = GodNames { left: "Io", right: "Quetzalcoatl" }
   myth = myth_after(seed, picks, names: names)
   expect from_link(to_code(myth)) == myth and myth.names == names
-  expect to_code(myth) == to_code(myth_after(seed, picks)).replace("-", ".Io.Quetzalcoatl-")
+  expect to_code(myth) == with_names(to_code(myth_after(seed, picks)), "Io.Quetzalcoatl")
 }
 
 test "a code is refused if the form couldn't have given its names" {
@@ -28,7 +29,7 @@ test "a saved myth whose names are now refused keeps its sea and its choices" (
 ) {
   myth = myth_after(seed, picks)
   for names in ["Cows.Apsu", "Io.Lightnings", "Fishes.Honeys"] {
-    code = to_code(myth).replace("-", ".{names}-")
+    code = with_names(to_code(myth), names)
     expect from_saved(code) == myth and from_link(code) is none
   }
 }

@@ -1,8 +1,9 @@
+import ../samples { needs_met, sky_fish }
 import ./myth { myth_after, myth_of }
 import ./needs { Need }
 
-expect jealous_things(myth_of("4242-5bc6hgy8v1325231v8")) == [Thing.wolves, :birds, :flowers]
-expect jealous_things(myth_of("3-bw4l78eqghsxwg74lq")) == [Thing.rainbow, :tigers, :barley]
+expect jealous_things(myth_of(needs_met)) == [Thing.wolves, :birds, :flowers]
+expect jealous_things(myth_of(sky_fish)) == [Thing.rainbow, :tigers, :barley]
 
 test "of two that tie and sank together, the one whose card came first is jealous" {
   myth = myth_of("8-ohejwmug0s53ohejwm")
@@ -17,8 +18,8 @@ test "a thing that would win two crafts bears only the first grudge" {
   expect jealous_things(myth) == [Thing.mountains, :fish, :fire]
 }
 
-// Goes through the cards of every turn, and counts the features by hand.
-fn jealous_by_the_ticket(myth: Myth) -> List<Thing> {
+// A slow model, which goes through the cards of every turn and counts the features by hand.
+fn jealous_by_plain_search(myth: Myth) -> List<Thing> {
   var jealous = List<Thing>()
   for craft in Craft.all {
     used = Need.all.filter(need => need.craft == craft).filter_map(need => myth.used_for(need))
@@ -42,7 +43,7 @@ fn jealous_by_the_ticket(myth: Myth) -> List<Thing> {
 
 test "the jealous things are those that a plain search finds" (seed: u32, picks: [u8; 18]) {
   myth = myth_after(seed, picks)
-  expect jealous_things(myth) == jealous_by_the_ticket(myth)
+  expect jealous_things(myth) == jealous_by_plain_search(myth)
 }
 
 // These share five features, and then three, two, one and none.

@@ -1,3 +1,4 @@
+import ../samples { needs_met }
 import ./codes { from_link }
 
 // The myth after choosing the option at each of these places, counting round if there are fewer.
@@ -44,11 +45,10 @@ test "a myth is finished with no offerings or with three" {
 }
 
 test "an offering is something that was kept and hasn't served, and there's no fourth" {
-  code = "4242-5bc6hgy8v1325231v8"
-  expect myth_of(code).options() == [Thing.fish, :sun, :tigers, :lightning, :rain, :bells]
-  expect myth_of("{code}6hb").offerings == [Thing.tigers, :lightning, :fish]
-  expect myth_of("{code}6hb").sea == myth_of(code).sea
-  for added in ["66b", "5hb", "9hb", "6hbc"] { expect from_link("{code}{added}") is none }
+  expect myth_of(needs_met).options() == [Thing.fish, :sun, :tigers, :lightning, :rain, :bells]
+  expect myth_of("{needs_met}6hb").offerings == [Thing.tigers, :lightning, :fish]
+  expect myth_of("{needs_met}6hb").sea == myth_of(needs_met).sea
+  for added in ["66b", "5hb", "9hb", "6hbc"] { expect from_link("{needs_met}{added}") is none }
 }
 
 test "the people can't use what sank, what was there at first, or one thing twice" {

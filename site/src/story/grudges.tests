@@ -2,8 +2,10 @@
 import ../rules/codes { to_code }
 import ../rules/grudges { Outcome, jealous_things }
 import ../rules/myth { myth_after, myth_of }
-import ./narrator { Coinage, Span, plain_text }
+import ../samples { needs_met, one_need_left, sky_fish }
+import ./narrator { plain_text }
 import ./offerings { closings }
+import ./reading { coinages }
 import ./story { Verse, story_of }
 
 // The first part has 18 verses.
@@ -13,21 +15,17 @@ fn later_verses(code: Str, is_asking: Bool = false) -> List<Verse> {
 
 fn told(verse: Verse) -> Text { verse.paragraphs.map(plain_text).join(" ") }
 
-fn coinages(spans: [Span]) -> List<Coinage> {
-  spans.filter_map(span => if span is :coinage(coinage) { some(coinage) } else { none })
-}
-
 test "no trouble is told until it's asked for" {
-  expect later_verses("4242-5bc6hgy8v1325231v8").is_empty()
-  expect later_verses("4242-5bc6hgy8v1325231v8", is_asking: true).size == 1
-  expect later_verses("4242-5bc6hgy8v1325231v86").size == 1
-  expect later_verses("4242-5bc6hgy8v1325231v86", is_asking: true).size == 2
-  expect story_of(myth_of("4242-5bc6hgy8v1325231v"), is_asking: true).verses.size == 17
+  expect later_verses(needs_met).is_empty()
+  expect later_verses(needs_met, is_asking: true).size == 1
+  expect later_verses("{needs_met}6").size == 1
+  expect later_verses("{needs_met}6", is_asking: true).size == 2
+  expect story_of(myth_of(one_need_left), is_asking: true).verses.size == 17
 }
 
 test "a verse says when its thing sank, under what name, and what it's called now" {
   [cooking, courting, travel, ..] =
-    later_verses("4242-5bc6hgy8v1325231v86hb").map(told) else panic("there are three troubles")
+    later_verses("{needs_met}6hb").map(told) else panic("there are three troubles")
   expect cooking.contains(
     "sank at the first churning as the singing rope gods, and we now call it the frog tigers."
   )
@@ -91,7 +89,7 @@ fn closing(code: Str) -> Text {
 }
 
 test "a peace, a truce and a feud each give the features that were shared" {
-  code = "4242-5bc6hgy8v1325231v86hb"
+  code = "{needs_met}6hb"
   expect verdicts(code) == [
     "They offered the tigers to the frog tigers. Both were fierce, shaggy, walking, sharp and living, and so there was a peace",
     "They offered the lightning to the bee fish. Both were high and swift, and so there was a truce",
@@ -111,7 +109,7 @@ test "a peace, a truce and a feud each give the features that were shared" {
 }
 
 test "exactly three shared features make a peace" {
-  code = "3-bw4l78eqghsxwg74lqhsb"
+  code = "{sky_fish}hsb"
   expect verdicts(code).map(verdict => Text(verdict.cut_text(". ").1 else "")) == [
     "Both were high, long and shining, and so there was a peace",
     "Both were painted, red and living, and so there was a peace",

@@ -1,5 +1,6 @@
 import ../rules/myth { myth_after, myth_of }
 import ../rules/things { Feature, creatable_things, first_things }
+import ../samples { sky_fish }
 import ./giveaways { named_in }
 import ./gods { gods_of }
 
@@ -167,7 +168,7 @@ test "the flowers may keep the name that they sank under, but the barley can't h
 }
 
 test "the birds can still be sky fish after they've sunk" {
-  story = story_text("3-bw4l78eqghsxwg74lq")
+  story = story_text(sky_fish)
   expect story.starts_with("The Book of the Sky Fish\n")
   expect story.contains("over them swam a school of sky fish.")
 }

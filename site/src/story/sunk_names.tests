@@ -2,7 +2,8 @@
 import ../rules/myth { myth_after }
 import ../rules/things { Thing }
 import ./gods { gods_of }
-import ./narrator { Coinage, Narrator, Span }
+import ./narrator { Narrator }
+import ./reading { coinages }
 import ./story { latest_news, story_of }
 
 // What a reader takes for the name. That's the same whether it's single or plural, alone or in a
@@ -27,10 +28,6 @@ fn singular(noun: Str) -> Str {
 
 expect name_in("a herd of swift cold sea horses") == name_in("cold swift sea horse")
 expect name_in("swift sea horses") != name_in("sea horses")
-
-fn coinages(spans: [Span]) -> List<Coinage> {
-  spans.filter_map(span => if span is :coinage(coinage) { some(coinage) } else { none })
-}
 
 // `sunk` has the name from each card that was let go, and the thing that was on it.
 fn expect_not_sunk(sunk: Map<Text, Thing>, words: Str, thing: Thing) {

@@ -1,5 +1,6 @@
 import test_tabs { BrowserTab, css, open_tab, wait }
 import ../playing { go_on, offered, open_myth, stir, take_turn }
+import ../samples { needs_met }
 
 with test_tabs
 
@@ -56,7 +57,7 @@ test "a sunk thing's later name doesn't sink with it, and may rise on another ca
 fn marked(tab: BrowserTab) -> List<Text> { tab.texts(css(".lost li:has(.mark) .coined")) }
 
 test "the glossary marks a jealous thing once its verse is told" {
-  tab = open_myth("4242-5bc6hgy8v1325231v8")
+  tab = open_myth(needs_met)
   tab.click("Words")
   expect marked(tab).is_empty()
   stir(tab)
@@ -67,7 +68,7 @@ test "the glossary marks a jealous thing once its verse is told" {
 }
 
 test "the glossary says what came of each grudge, and still has what was offered" {
-  tab = open_tab("/?myth=4242-5bc6hgy8v1325231v86hb")
+  tab = open_tab("/?myth={needs_met}6hb")
   tab.click("Words")
   expect marked(tab) == ["bee fish", "moth mushrooms", "frog tigers"]
   expect tab.texts(css(".mark")) == [

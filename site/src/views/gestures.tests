@@ -1,26 +1,17 @@
-import test_tabs { BrowserTab, css, wait }
-import ../playing { go_on, hoard, offered, on_canvas, open_myth, saved_code }
+import test_tabs { css, wait }
+import ../playing {
+  click_in_picture, go_on, hoard, offered, open_myth, point_in_picture, saved_code,
+}
 
 with test_tabs
 
-fn point_at(tab: BrowserTab, x: F64, y: F64) {
-  (across, down) = on_canvas(tab, x, y)
-  tab.point_at(css("canvas"), across, down)
-}
-
-fn click_at(tab: BrowserTab, x: F64, y: F64) {
-  point_at(tab, x, y)
-  tab.pointer_down()
-  tab.pointer_up()
-}
-
 test "hauling the rope brings things up, and letting go over a bubble doesn't keep it" {
   tab = open_myth("2-")
-  point_at(tab, 600.0, 650.0)
+  point_in_picture(tab, 600.0, 650.0)
   tab.pointer_down()
-  for x in [300.0, 900.0] { point_at(tab, x, 650.0) }
+  for x in [300.0, 900.0] { point_in_picture(tab, x, 650.0) }
   expect offered(tab).is_empty()
-  point_at(tab, 600.0, 650.0)
+  point_in_picture(tab, 600.0, 650.0)
   expect offered(tab).size == 3
   wait(1s)
   tab.pointer_up()
@@ -47,17 +38,17 @@ test "a touch that's interrupted churns nothing" {
 test "a click keeps the thing in that bubble, and a click between bubbles keeps nothing" {
   tab = open_myth("2-")
   go_on(tab)
-  click_at(tab, 702.0, 650.0)
+  click_in_picture(tab, 702.0, 650.0)
   expect hoard(tab).is_empty()
-  click_at(tab, 805.0, 650.0)
+  click_in_picture(tab, 805.0, 650.0)
   expect hoard(tab) == ["drums"]
 }
 
 test "a second click on the rope doesn't keep a thing that's still under the sea" {
   tab = open_myth("2-")
-  click_at(tab, 805.0, 690.0)
+  click_in_picture(tab, 805.0, 690.0)
   wait(1450ms)
-  click_at(tab, 805.0, 690.0)
+  click_in_picture(tab, 805.0, 690.0)
   expect offered(tab).size == 3 and saved_code(tab) == "2-"
 }
 
@@ -65,9 +56,9 @@ test "a press that slides from one bubble to another, off one or onto one keeps 
   tab = open_myth("2-")
   go_on(tab)
   for (from, to) in [(395.0, 600.0), (600.0, 702.0), (702.0, 600.0)] {
-    point_at(tab, from, 650.0)
+    point_in_picture(tab, from, 650.0)
     tab.pointer_down()
-    point_at(tab, to, 650.0)
+    point_in_picture(tab, to, 650.0)
     tab.pointer_up()
     expect hoard(tab).is_empty()
   }
@@ -76,7 +67,7 @@ test "a press that slides from one bubble to another, off one or onto one keeps 
 test "a double click on a bubble keeps it, and doesn't go on to the next turn" {
   tab = open_myth("2-")
   go_on(tab)
-  point_at(tab, 600.0, 650.0)
+  point_in_picture(tab, 600.0, 650.0)
   tab.double_click(css("canvas"))
   wait(4s)
   expect saved_code(tab) == "2-b" and tab.is_enabled("Churn the sea")

@@ -1,19 +1,17 @@
-import test_tabs { becomes_true, css, open_tab, wait }
-import ../playing { go_on, hoard, offered, open_myth, saved_code }
+import test_tabs { becomes_true, css, open_tab }
+import ../playing { copied_by, go_on, hoard, offered, open_myth, saved_code }
 import ../rules/myth { myth_of }
+import ../samples { needs_met, sky_fish, with_names }
 
 with test_tabs
 
-const finished = "3-bw4l78eqghsxwg74lq"
-
 test "a link shows a friend the same story, from its beginning" {
-  maker = open_myth(finished)
-  maker.click("Copy a link")
+  maker = open_myth(sky_fish)
+  link = copied_by(maker, "Copy a link")
   expect maker.is_visible("The link has been copied.")
-  link = maker.copied() else panic("nothing was copied")
-  expect link.starts_with("http") and link.ends_with("/?myth={finished}")
+  expect link.starts_with("http") and link.ends_with("/?myth={sky_fish}")
 
-  friend = open_tab("/?myth={finished}", browser: "friend")
+  friend = open_tab("/?myth={sky_fish}", browser: "friend")
   expect friend.texts(css(".verse")) == maker.texts(css(".verse"))
   expect friend.bounding_box(css(".verse:first-child")).y > 0.0
   expect maker.bounding_box(css(".verse:first-child")).y < 0.0
@@ -21,7 +19,7 @@ test "a link shows a friend the same story, from its beginning" {
 
 test "visiting leaves your own myth as it was" {
   tab = open_myth("2-b")
-  tab.visit("/?myth={finished}")
+  tab.visit("/?myth={sky_fish}")
   expect hoard(tab).size == 12 and not tab.is_visible("New sea")
   tab.click("Churn your own")
   expect hoard(tab) == ["fish"] and tab.is_visible("New sea")
@@ -39,11 +37,9 @@ test "a link to a myth's earlier turn can't be used to get back what sank" {
 
 test "a link may have other parameters, which aren't passed on" {
   tab = open_myth("2-b")
-  tab.visit("/?utm_source=x&myth={finished}&ref=y")
-  expect hoard(tab) == myth_of(finished).sea.kept.map(thing => Text(thing.name))
-  tab.click("Copy a link")
-  link = tab.copied() else panic("nothing was copied")
-  expect link.ends_with("/?myth={finished}") and saved_code(tab) == "2-b"
+  tab.visit("/?utm_source=x&myth={sky_fish}&ref=y")
+  expect hoard(tab) == myth_of(sky_fish).sea.kept.map(thing => Text(thing.name))
+  expect copied_by(tab, "Copy a link").ends_with("/?myth={sky_fish}") and saved_code(tab) == "2-b"
 }
 
 test "a link with nothing in it is refused" {
@@ -57,7 +53,7 @@ test "a link opens with no offerings or with three that could have been made" {
   set_time_limit(2m)
   tab = open_myth("2-b")
   for letters in ["", "6hb", "6", "6h", "66b", "5hb", "9hb", "6hbc"] {
-    tab.visit("/?myth=4242-5bc6hgy8v1325231v8{letters}")
+    tab.visit("/?myth={needs_met}{letters}")
     is_whole = letters is "" | "6hb"
     expect (letters, hoard(tab).size) == (letters, if is_whole { 12 } else { 1 })
     expect tab.is_visible("Copy a link") == is_whole and not tab.is_visible("Something stirs below")
@@ -67,15 +63,14 @@ test "a link opens with no offerings or with three that could have been made" {
 }
 
 test "the story is copied whole" {
-  tab = open_myth(finished)
-  tab.click("Copy the story")
-  story = tab.copied() else panic("nothing was copied")
+  tab = open_myth(sky_fish)
+  story = copied_by(tab, "Copy the story")
   expect story.starts_with("The Book of the Sky Fish\n\nIn the beginning\n\n")
   for passage in tab.texts(css(".verse .passage")) { expect story.contains("\n{passage}\n") }
 }
 
 test "the picture is saved under the story's title" {
-  tab = open_myth(finished)
+  tab = open_myth(sky_fish)
   tab.click("Save the picture")
   expect becomes_true(10s, () => not tab.downloads().is_empty())
   [picture] = tab.downloads() else panic("there's one picture")
@@ -97,11 +92,11 @@ fn saved_picture(code: Str) -> List<u8> {
 
 test "the saved picture has the offerings in it" {
   set_time_limit(2m)
-  pictures = ["hsb", "hsb", "hbs", ""].map(letters => saved_picture("{finished}{letters}"))
+  pictures = ["hsb", "hsb", "hbs", ""].map(letters => saved_picture("{sky_fish}{letters}"))
   expect pictures[0] == pictures[1] and Set.of(pictures).size == 3
 }
 
 test "the gods' names make no difference to the saved picture" {
   set_time_limit(2m)
-  expect saved_picture(finished.replace("-", ".Tiamat.Apsu-")) == saved_picture(finished)
+  expect saved_picture(with_names(sky_fish, "Tiamat.Apsu")) == saved_picture(sky_fish)
 }

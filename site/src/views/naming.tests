@@ -2,9 +2,11 @@ import codec
 import sha256
 import test_tabs { BrowserTab, css, open_tab, role, wait }
 import ../playing {
-  go_on, hoard, middle_of, offered, open_myth, open_on_phone, saved_code, stir, take_turn, tap_at,
+  copied_by, go_on, hoard, middle_of, offered, open_myth, open_on_phone, open_page, save_elsewhere,
+  saved_code, stir, take_turn, tap_at, tells, tells_of,
 }
 import ../rules/myth { myth_of }
+import ../samples { needs_met, sky_fish, with_names }
 
 with test_tabs
 
@@ -26,19 +28,8 @@ fn filled_in(tab: BrowserTab) -> List<Text> {
   [tab.value("The left god"), tab.value("The right god")]
 }
 
-fn tells(tab: BrowserTab, words: Str) -> Bool { tab.has_text(css(".verse"), words) }
-
-fn tells_of(tab: BrowserTab, left: Str, right: Str) -> Bool {
-  tells(tab, "One was {left}, who") and tells(tab, "The other was {right}, who")
-}
-
-fn copied(tab: BrowserTab, button: Str) -> Text {
-  tab.click(button)
-  tab.copied() else panic("nothing was copied")
-}
-
 fn copied_address(tab: BrowserTab) -> Text {
-  link = copied(tab, "Copy a link")
+  link = copied_by(tab, "Copy a link")
   "/?{link.cut('?').1 else panic("a link has a query")}"
 }
 
@@ -68,7 +59,7 @@ test "the names last through a whole myth, and travel in both of its links" {
   set_time_limit(4m)
   tab = open_myth("4242-")
   name_gods(tab, "Tiamat", "Apsu")
-  for step, thing in myth_of("4242-5bc6hgy8v1325231v86hb").choices() {
+  for step, thing in myth_of("{needs_met}6hb").choices() {
     place = myth_of(saved_code(tab)).options().find(thing) else panic("it's an option")
     if step == 18 { stir(tab) } else { go_on(tab) }
     tab.click(css(".choice button:nth-child({place + 1})"))
@@ -77,12 +68,12 @@ test "the names last through a whole myth, and travel in both of its links" {
       friend = open_tab(copied_address(tab), browser: "friend")
       expect tells_of(friend, "Tiamat", "Apsu") and not friend.is_visible("Name the gods")
       expect friend.texts(css(".verse")) == tab.texts(css(".verse"))
-      expect copied(friend, "Copy the story") == copied(tab, "Copy the story")
+      expect copied_by(friend, "Copy the story") == copied_by(tab, "Copy the story")
       friend.close()
     }
   }
 
-  story = copied(tab, "Copy the story")
+  story = copied_by(tab, "Copy the story")
   expect not story.contains("Pakkeko") and not story.contains("Yennira")
   expect digest(story.replace("Tiamat", "Pakkeko").replace("Apsu", "Yennira"))
     == "6e97c875506a4b5cd9ad0a0275061ce8b410c61bad7e7584d8dd718f5f8ad6aa"
@@ -151,11 +142,11 @@ test "your names stay out of a friend's myth" {
   set_time_limit(2m)
   tab = open_myth("4242-")
   name_gods(tab, "Tiamat", "Apsu")
-  address = "/?myth=3-bw4l78eqghsxwg74lqhsb"
+  address = "/?myth={sky_fish}hsb"
   tab.visit(address)
   expect tells_of(tab, "Pakkira", "Orani") and not tab.is_visible("Name the gods")
   expect copied_address(tab) == address
-  expect digest(copied(tab, "Copy the story"))
+  expect digest(copied_by(tab, "Copy the story"))
     == "c784760a6c3caaba690c138c6fb73b873c779ddc35fc5cd5e5b834ef051f2c54"
   tab.click("Churn your own")
   expect tells_of(tab, "Tiamat", "Apsu")
@@ -234,7 +225,7 @@ test "the form saves nothing over what another tab has done since it opened" {
   is_heard = each(false, true)
   tab = open_myth("4242-")
   tab.click("Name the gods")
-  tab.store(:unsent, "myth", "\"{code}\"", is_heard: is_heard)
+  save_elsewhere(tab, code, is_heard: is_heard)
   enter(tab, "Tiamat", "Apsu")
   gods = gods_in(myth_of(code))
   expect saved_code(tab) == code and tells_of(tab, gods.left.name, gods.right.name)
@@ -243,8 +234,7 @@ test "the form saves nothing over what another tab has done since it opened" {
 
 test "names that are given in one tab are kept by a choice in another" {
   first = open_myth("4242-")
-  second = open_tab("/")
-  second.set_frame_rate(2)
+  second = open_page()
   name_gods(first, "Tiamat", "Apsu")
   wait(100ms)
   take_turn(second, 1)
@@ -254,7 +244,7 @@ test "names that are given in one tab are kept by a choice in another" {
 test "a choice doesn't lose names that this tab hasn't heard of" {
   tab = open_myth("4242-")
   go_on(tab)
-  tab.store(:unsent, "myth", "\"4242.Io.Ada-\"", is_heard: false)
+  save_elsewhere(tab, "4242.Io.Ada-", is_heard: false)
   tab.click("Keep the curd gods")
   expect saved_code(tab) == "4242.Io.Ada-" and hoard(tab).is_empty() and tells_of(tab, "Io", "Ada")
 }
@@ -291,7 +281,7 @@ test "the form takes a name that only hints at a thing, or has its name inside" 
 
 test "a link to a god called Cows is refused" {
   tab = open_myth("4242-")
-  tab.visit("/?myth=4242.Cows.Apsu-5bc6hgy8v1325231v8")
+  tab.visit("/?myth={with_names(needs_met, "Cows.Apsu")}")
   expect tab.is_visible("That link doesn't hold a whole myth, so here is your own sea.")
   expect hoard(tab).is_empty() and tells_of(tab, "Pakkeko", "Yennira")
 }
@@ -309,14 +299,14 @@ test "a myth that was saved with a god called Cows goes on, under its invented n
 }
 
 test "a refused name stays out of the link, and stays saved until the next choice" {
-  code = "4242.Apsu.Fishes-5bc6hgy8v1325231v8"
+  code = with_names(needs_met, "Apsu.Fishes")
   tab = open_myth(code)
-  expect copied(tab, "Copy a link").ends_with("?myth=4242-5bc6hgy8v1325231v8")
+  expect copied_by(tab, "Copy a link").ends_with("?myth={needs_met}")
   expect saved_code(tab) == code
   tab.click("Something stirs below")
   wait(1s)
   tab.click("tigers")
-  expect saved_code(tab) == "4242-5bc6hgy8v1325231v86"
+  expect saved_code(tab) == "{needs_met}6"
 }
 
 test "a tab that hasn't heard of a myth with a god called Cows saves nothing over it" {
@@ -325,7 +315,7 @@ test "a tab that hasn't heard of a myth with a god called Cows saves nothing ove
   tab = open_myth("4242-")
   go_on(tab)
   if button == "Save the names" { tab.click("Name the gods") }
-  tab.store(:unsent, "myth", "\"4242.Cows.Apsu-9\"", is_heard: false)
+  save_elsewhere(tab, "4242.Cows.Apsu-9", is_heard: false)
   tab.click(button)
   expect saved_code(tab) == "4242.Cows.Apsu-9" and hoard(tab) == ["wolves"]
 }
@@ -341,7 +331,7 @@ test "two taps on Churn your own don't lose your gods' names" {
   set_time_limit(2m)
   gap = each(450ms, 550ms)
   tab = open_on_phone("4242.Tiamat.Apsu-")
-  tab.visit("/?myth=3-bw4l78eqghsxwg74lqhsb")
+  tab.visit("/?myth={sky_fish}hsb")
   spot = middle_of(tab, "Churn your own")
   tap_at(tab, spot)
   wait(gap)
@@ -368,12 +358,12 @@ test "two taps on Churn your own don't lose your gods' names" {
 test "a new sea asks before it loses names that another tab gave" {
   is_heard = each(false, true)
   tab = open_myth("4242-")
-  tab.store(:unsent, "myth", "\"4242.Io.Ada-\"", is_heard: is_heard)
+  save_elsewhere(tab, "4242.Io.Ada-", is_heard: is_heard)
   tab.click("New sea")
   expect saved_code(tab) == "4242.Io.Ada-" and tells_of(tab, "Io", "Ada")
 
   // A yes is only about the names that it was asked about.
-  tab.store(:unsent, "myth", "\"4242.Io.Eve-\"", is_heard: is_heard)
+  save_elsewhere(tab, "4242.Io.Eve-", is_heard: is_heard)
   tab.click("Let it sink")
   expect saved_code(tab) == "4242.Io.Eve-"
 }

@@ -1,11 +1,12 @@
 // Going on with a myth whose needs are met.
 import test_tabs { BrowserTab, css, open_tab, wait }
 import ../art/animals
-import ../playing { go_on, hoard, open_myth, saved_code, stir }
+import ../playing {
+  copied_by, go_on, hoard, offered, open_myth, open_page, save_elsewhere, saved_code, stir,
+}
+import ../samples { needs_met, one_need_left, sky_fish }
 
 with test_tabs
-
-const needs_met = "4242-5bc6hgy8v1325231v8"
 
 fn offer(tab: BrowserTab, name: Str) {
   tab.click(name)
@@ -13,11 +14,6 @@ fn offer(tab: BrowserTab, name: Str) {
 }
 
 fn news(tab: BrowserTab) -> Text { tab.texts(css(".news"))[0] }
-
-fn copied_by(tab: BrowserTab, button: Str) -> Text {
-  tab.click(button)
-  tab.copied() else panic("nothing was copied")
-}
 
 test "the first question shows the jealous thing, and the six things that haven't served" {
   tab = open_myth(needs_met)
@@ -92,8 +88,7 @@ test "a reload before the first offering brings back the keepsakes" {
 
 test "when one tab makes an offering, another that was asking follows it" {
   first = open_myth("{needs_met}6")
-  second = open_tab("/")
-  second.set_frame_rate(2)
+  second = open_page()
   for tab in [first, second] { go_on(tab) }
   offer(first, "rain")
   expect news(second).starts_with("They offered the rain to the bee fish.")
@@ -105,7 +100,7 @@ test "when one tab makes an offering, another that was asking follows it" {
 test "a tab that hasn't heard of an offering can't make another in its place" {
   tab = open_myth("{needs_met}6")
   go_on(tab)
-  tab.store(:unsent, "myth", "\"{needs_met}6g\"", is_heard: false)
+  save_elsewhere(tab, "{needs_met}6g", is_heard: false)
   offer(tab, "lightning")
   expect saved_code(tab) == "{needs_met}6g"
   expect news(tab).starts_with("They offered the rain to the bee fish.")
@@ -113,7 +108,7 @@ test "a tab that hasn't heard of an offering can't make another in its place" {
 
 test "your own question doesn't follow you into a friend's myth" {
   tab = open_myth(needs_met)
-  tab.visit("/?myth=3-bw4l78eqghsxwg74lq")
+  tab.visit("/?myth={sky_fish}")
   tab.click("Churn your own")
   stir(tab)
   tab.back()
@@ -122,7 +117,7 @@ test "your own question doesn't follow you into a friend's myth" {
 }
 
 test "a second click on the sixth need's tile doesn't stir anything" {
-  tab = open_myth("4242-5bc6hgy8v1325231v")
+  tab = open_myth(one_need_left)
   go_on(tab)
   tab.click("frogs")
   expect tab.is_disabled("Something stirs below")

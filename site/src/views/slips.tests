@@ -1,9 +1,10 @@
 // Reads all that the page has to say, in search of the name of a thing that hasn't been kept.
 import test_tabs { BrowserTab, css, role, wait }
-import ../playing { go_on, offered, open_myth, saved_code, stir }
+import ../playing { go_on, offered, open_myth, save_elsewhere, saved_code, stir }
 import ../rules/codes { to_code }
 import ../rules/myth { myth_after }
 import ../rules/things { Thing }
+import ../samples { sky_fish }
 import ../story/giveaways { named_in }
 
 with test_tabs
@@ -100,7 +101,7 @@ test "an explanation names only what had been kept when its words were said" {
 
 test "an explanation from a friend's myth doesn't stay open over your own" {
   tab = open_myth("2-")
-  tab.visit("/?myth=3-bw4l78eqghsxwg74lq")
+  tab.visit("/?myth={sky_fish}")
   tab.click("Churn your own")
   tab.back()
   tab.tap(css(".verse:last-child .coined"))
@@ -115,6 +116,6 @@ test "an explanation doesn't outlast a myth that another tab has let sink" {
   tab.tap(css(".news .coined"))
   wait(500ms)
   expect named_in(tab.texts(css("dialog .riddle"))[0]) == [Thing.fish]
-  tab.store(:unsent, "myth", "\"7-\"")
+  save_elsewhere(tab, "7-")
   expect_names_exactly(tab, [])
 }

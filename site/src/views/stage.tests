@@ -1,5 +1,6 @@
 import test_tabs { BrowserTab, css, wait }
 import ../playing { color_at, go_on, open_myth, stir }
+import ../samples { needs_met }
 
 with test_tabs
 
@@ -57,8 +58,6 @@ test "the sun brings daylight, and the moon doesn't" {
 }
 
 fn is_daylight(tab: BrowserTab) -> Bool { tab.color_at(css("canvas"), 4.0, 4.0).b > 120 }
-
-const needs_met = "4242-5bc6hgy8v1325231v8"
 
 // What shows at a point in or near a jealous thing's wave.
 fn water_at(tab: BrowserTab, x: F64, y: F64) -> Str {
