@@ -72,60 +72,6 @@ test "the people are offered what was kept, less what they've used" {
   expect tab.texts(css(".tile")) == hoard(tab).filter(name => name != "wolves")
 }
 
-test "a double click on the way to a choice doesn't make the choice" {
-  tab = open_myth(churned)
-  (dock, button) = (tab.bounding_box(css(".dock")), tab.bounding_box("Let the gods rest"))
-
-  // This point is on the button, and then on one of the tiles that take its place.
-  tab.point_at(css(".dock"), button.x + 50.0 - dock.x, button.y + 35.0 - dock.y)
-  for _ in 0..2 {
-    tab.pointer_down()
-    tab.pointer_up()
-    wait(100ms)
-  }
-
-  expect tab.count(css(".tile")) == 12
-}
-
-test "someone who keeps on clicking through the churning doesn't keep the card that comes" {
-  tab = open_myth("2-")
-  go_on(tab)
-
-  // A click's `detail` is how many there have been in a row.
-  for count in ["2", "3", "9"] { tab.fire_event("Keep the sea gods", "click", detail: count) }
-  expect offered(tab).size == 3 and saved_code(tab) == "2-"
-  tab.fire_event("Keep the sea gods", "click", detail: "1")
-  expect saved_code(tab) == "2-b"
-}
-
-test "the second half of a slow double click doesn't choose for the people" {
-  tab = open_myth(churned)
-  tab.click("Let the gods rest")
-  wait(450ms)
-  tab.fire_event("wolves", "click", detail: "2")
-  expect saved_code(tab) == churned
-}
-
-test "a tile takes no press in its first moment" {
-  tab = open_myth(churned)
-  tab.press("enter")
-  wait(350ms)
-  tab.click("birds")
-  expect saved_code(tab) == churned
-  wait(100ms)
-  tab.click("wolves")
-  expect saved_code(tab) == "{churned}9"
-}
-
-test "pressing on while a choice settles doesn't hurry the next one" {
-  tab = open_myth(churned)
-  go_on(tab)
-  tab.click("wolves")
-  tab.press("enter")
-  wait(2s)
-  expect tab.count(css(".tile")) == 0 and tab.is_enabled("Go on")
-}
-
 test "the keyboard is enough, and pressing Enter once too often sinks nothing" {
   tab = open_myth("2-")
   tab.press("enter")

@@ -1,19 +1,12 @@
 // The options appear under the pointer, so every way of choosing has to ignore a stray press.
 import test_tabs { BrowserTab, css, wait }
 import ./playing {
-  Spot, click_at, click_here, click_in_picture, go_on, middle_of, on_canvas, open_myth,
-  open_on_phone, point_in_picture, save_elsewhere, saved_code, tap_at,
+  Spot, click_at, click_here, click_in_picture, go_on, hoard, middle_of, offered, on_canvas,
+  open_myth, open_on_phone, point_in_picture, save_elsewhere, saved_code, tap_at,
 }
-import ./samples { churned, needs_met }
+import ./samples { churned, needs_met, one_need_left }
 
 with test_tabs
-
-const first_tap = Tap { ms: 1000.0, x: 100.0, y: 200.0 }
-
-expect first_tap.repeats(first_tap)
-expect Tap { ms: 1749.0, x: 76.0, y: 232.0 }.repeats(first_tap)
-expect not Tap { ..first_tap, ms: 1750.0 }.repeats(first_tap)
-expect not Tap { ..first_tap, x: 130.0, y: 170.0 }.repeats(first_tap)
 
 // Each control's myth, and how long it takes to appear and then to come to rest.
 table Control | code: Str      | appears_after: Duration | rests_after: Duration {
@@ -43,6 +36,8 @@ fn click_afresh(tab: BrowserTab, control: Control) {
   click_here(tab)
 }
 
+// There has to be time to see the options.
+
 test "no control takes a click until it has come to rest, and then it does" {
   set_time_limit(2m)
   control = each(Control.card, Control.bubble, Control.tile, Control.offering)
@@ -59,18 +54,34 @@ test "no control takes a click until it has come to rest, and then it does" {
   expect saved_code(tab).size == control.code.size + 1
 }
 
-// A page test can't give a count to a click on the canvas.
-test "no button takes a later click in a row, however long it has been there" {
+test "a tile takes no press in its first moment" {
+  tab = open_myth(churned)
+  tab.press("enter")
+  wait(350ms)
+  tab.click("birds")
+  expect saved_code(tab) == churned
+  wait(100ms)
+  tab.click("wolves")
+  expect saved_code(tab) == "{churned}9"
+}
+
+test "a second click on the rope doesn't keep a thing that's still under the sea" {
+  tab = open_myth("2-")
+  click_in_picture(tab, 805.0, 690.0)
+  wait(1450ms)
+  click_in_picture(tab, 805.0, 690.0)
+  expect offered(tab).size == 3 and saved_code(tab) == "2-"
+}
+
+test "no button takes a press that began before it came to rest, however long it's held" {
+  set_time_limit(2m)
   control = each(Control.card, Control.tile, Control.offering)
   tab = open_as_it_appears(control)
-  for count in ["2", "3", "9"] {
-    wait(500ms)
-    tab.fire_event(css(".choice button:last-child"), "click", detail: count)
-  }
-
+  point_at_control(tab, control)
+  tab.pointer_down()
+  wait(2s)
+  tab.pointer_up()
   expect saved_code(tab) == control.code
-  tab.fire_event(css(".choice button:last-child"), "click", detail: "1")
-  expect saved_code(tab).size == control.code.size + 1
 }
 
 test "a grab at the rope doesn't keep the bubble that rises under it" {
@@ -80,6 +91,92 @@ test "a grab at the rope doesn't keep the bubble that rises under it" {
   wait(2s)
   tab.pointer_up()
   expect saved_code(tab) == "2-"
+}
+
+test "a finger elsewhere doesn't change whether the mouse's press on a bubble began in time" {
+  is_in_time = each(false, true)
+  tab = open_as_it_appears(:bubble)
+  if is_in_time { wait(1s) }
+  point_at_control(tab, :bubble)
+  tab.pointer_down()
+  wait(1s)
+  tab.finger_down(css("h1"), 5.0, 5.0)
+  wait(1s)
+  tab.pointer_up()
+  expect saved_code(tab) == if is_in_time { "2-x" } else { "2-" }
+}
+
+// Time while the page is hidden doesn't count.
+
+test "back from another tab, a click on the bare rope doesn't keep what has yet to rise" {
+  tab = open_myth("2-")
+  tab.click("Churn the sea")
+  wait(300ms)
+  tab.hide()
+  wait(5s)
+  tab.show()
+  wait(100ms)
+  click_in_picture(tab, 805.0, 690.0)
+  expect saved_code(tab) == "2-"
+  wait(2s)
+  click_here(tab)
+  expect saved_code(tab) == "2-x"
+}
+
+fn stay_away(tab: BrowserTab, time: Duration) {
+  tab.hide()
+  wait(time)
+  tab.show()
+}
+
+test "a control comes to rest by the time that it has been seen, added up over every visit" {
+  set_time_limit(3m)
+  control = each(Control.card, Control.bubble, Control.tile, Control.offering)
+  absence = each(100ms, 1h)
+  tab = open_myth(control.code)
+  tab.press("enter")
+  stay_away(tab, control.appears_after + absence)
+  for _ in 0..2 {
+    wait((control.rests_after - 50ms) / 2)
+    stay_away(tab, absence)
+    click_afresh(tab, control)
+    expect saved_code(tab) == control.code
+  }
+
+  wait(100ms)
+  click_afresh(tab, control)
+  expect saved_code(tab).size == control.code.size + 1
+}
+
+test "a control that has come to rest is still at rest after a visit to another tab" {
+  tab = open_myth("2-")
+  go_on(tab)
+  stay_away(tab, 5s)
+  tab.click("Keep the sea gods")
+  expect saved_code(tab) == "2-b"
+}
+
+test "the time that one choice was seen for doesn't count toward the next" {
+  tab = open_as_it_appears(:card)
+  wait(700ms)
+  tab.hide()
+  save_elsewhere(tab, churned)
+  tab.show()
+  tab.click("Let the gods rest")
+  wait(350ms)
+  click_afresh(tab, :tile)
+  expect saved_code(tab) == churned
+}
+
+// It takes one whole press, on one option.
+
+// The claim about who may choose would let the cards or the tiles do it on a timer.
+test "a choice that's left alone is never made" {
+  control = each(Control.card, Control.tile, Control.offering)
+  tab = open_as_it_appears(control)
+  tab.hide()
+  wait(24h)
+  expect saved_code(tab) == control.code
 }
 
 test "a right click neither churns nor keeps" {
@@ -102,6 +199,18 @@ test "a press that slides from one card to another keeps nothing" {
   expect saved_code(tab) == "2-"
 }
 
+test "a press that slides from one bubble to another, off one or onto one keeps nothing" {
+  tab = open_myth("2-")
+  go_on(tab)
+  for (from, to) in [(395.0, 600.0), (600.0, 702.0), (702.0, 600.0)] {
+    point_in_picture(tab, from, 650.0)
+    tab.pointer_down()
+    point_in_picture(tab, to, 650.0)
+    tab.pointer_up()
+    expect hoard(tab).is_empty()
+  }
+}
+
 test "a long press on a card keeps it, but only as it's lifted" {
   tab = open_myth("2-")
   go_on(tab)
@@ -113,27 +222,92 @@ test "a long press on a card keeps it, but only as it's lifted" {
   expect saved_code(tab) == "2-b"
 }
 
-test "a finger elsewhere doesn't change whether the mouse's press on a bubble began in time" {
-  is_in_time = each(false, true)
-  tab = open_as_it_appears(:bubble)
-  if is_in_time { wait(1s) }
-  point_at_control(tab, :bubble)
-  tab.pointer_down()
-  wait(1s)
-  tab.finger_down(css("h1"), 5.0, 5.0)
-  wait(1s)
-  tab.pointer_up()
-  expect saved_code(tab) == if is_in_time { "2-x" } else { "2-" }
-}
+// The later clicks of a double click choose nothing, and hurry nothing.
 
-// The claim about who may choose would let the cards or the tiles do it on a timer.
-test "a choice that's left alone is never made" {
+// A page test can't give a count to a click on the canvas.
+test "no button takes a later click in a row, however long it has been there" {
   control = each(Control.card, Control.tile, Control.offering)
   tab = open_as_it_appears(control)
-  tab.hide()
-  wait(24h)
+  for count in ["2", "3", "9"] {
+    wait(500ms)
+    tab.fire_event(css(".choice button:last-child"), "click", detail: count)
+  }
+
   expect saved_code(tab) == control.code
+  tab.fire_event(css(".choice button:last-child"), "click", detail: "1")
+  expect saved_code(tab).size == control.code.size + 1
 }
+
+test "a double click on the way to a choice doesn't make the choice" {
+  tab = open_myth(churned)
+  (dock, button) = (tab.bounding_box(css(".dock")), tab.bounding_box("Let the gods rest"))
+
+  // This point is on the button, and then on one of the tiles that take its place.
+  tab.point_at(css(".dock"), button.x + 50.0 - dock.x, button.y + 35.0 - dock.y)
+  for _ in 0..2 {
+    tab.pointer_down()
+    tab.pointer_up()
+    wait(100ms)
+  }
+
+  expect tab.count(css(".tile")) == 12
+}
+
+test "someone who keeps on clicking through the churning doesn't keep the card that comes" {
+  tab = open_myth("2-")
+  go_on(tab)
+
+  // A click's `detail` is how many there have been in a row.
+  for count in ["2", "3", "9"] { tab.fire_event("Keep the sea gods", "click", detail: count) }
+  expect offered(tab).size == 3 and saved_code(tab) == "2-"
+  tab.fire_event("Keep the sea gods", "click", detail: "1")
+  expect saved_code(tab) == "2-b"
+}
+
+test "the second half of a slow double click doesn't choose for the people" {
+  tab = open_myth(churned)
+  tab.click("Let the gods rest")
+  wait(450ms)
+  tab.fire_event("wolves", "click", detail: "2")
+  expect saved_code(tab) == churned
+}
+
+test "a double click on a bubble keeps it, and doesn't go on to the next turn" {
+  tab = open_myth("2-")
+  go_on(tab)
+  point_in_picture(tab, 600.0, 650.0)
+  tab.double_click(css("canvas"))
+  wait(4s)
+  expect saved_code(tab) == "2-b" and tab.is_enabled("Churn the sea")
+}
+
+test "a second click on the sixth need's tile doesn't stir anything" {
+  tab = open_myth(one_need_left)
+  go_on(tab)
+  tab.click("frogs")
+  expect tab.is_disabled("Something stirs below")
+  tab.fire_event("Something stirs below", "click")
+  wait(1500ms)
+  expect tab.count(css(".tile")) == 0 and tab.is_enabled("Something stirs below")
+}
+
+test "pressing on while a choice settles doesn't hurry the next one" {
+  tab = open_myth(churned)
+  go_on(tab)
+  tab.click("wolves")
+  tab.press("enter")
+  wait(2s)
+  expect tab.count(css(".tile")) == 0 and tab.is_enabled("Go on")
+}
+
+// A run of quick taps in one place chooses nothing.
+
+const first_tap = Tap { ms: 1000.0, x: 100.0, y: 200.0 }
+
+expect first_tap.repeats(first_tap)
+expect Tap { ms: 1749.0, x: 76.0, y: 232.0 }.repeats(first_tap)
+expect not Tap { ..first_tap, ms: 1750.0 }.repeats(first_tap)
+expect not Tap { ..first_tap, x: 130.0, y: 170.0 }.repeats(first_tap)
 
 // A spot just inside the top of the control, with nothing to choose above it.
 fn top_of(tab: BrowserTab, control: Control) -> Spot {
@@ -232,17 +406,6 @@ test "a press that's under way as the cards come is one of a run too" {
   expect saved_code(tab) == "2-x"
 }
 
-test "no button takes a press that began before it came to rest, however long it's held" {
-  set_time_limit(2m)
-  control = each(Control.card, Control.tile, Control.offering)
-  tab = open_as_it_appears(control)
-  point_at_control(tab, control)
-  tab.pointer_down()
-  wait(2s)
-  tab.pointer_up()
-  expect saved_code(tab) == control.code
-}
-
 test "a key chooses even in the middle of a run of presses" {
   set_time_limit(2m)
   control = each(Control.card, Control.tile, Control.offering)
@@ -304,64 +467,4 @@ test "two taps on Something stirs below make no offering" {
   wait(1s)
   tap_at(tab, spot)
   expect saved_code(tab).size == needs_met.size + 1
-}
-
-test "back from another tab, a click on the bare rope doesn't keep what has yet to rise" {
-  tab = open_myth("2-")
-  tab.click("Churn the sea")
-  wait(300ms)
-  tab.hide()
-  wait(5s)
-  tab.show()
-  wait(100ms)
-  click_in_picture(tab, 805.0, 690.0)
-  expect saved_code(tab) == "2-"
-  wait(2s)
-  click_here(tab)
-  expect saved_code(tab) == "2-x"
-}
-
-fn stay_away(tab: BrowserTab, time: Duration) {
-  tab.hide()
-  wait(time)
-  tab.show()
-}
-
-test "a control comes to rest by the time that it has been seen, added up over every visit" {
-  set_time_limit(3m)
-  control = each(Control.card, Control.bubble, Control.tile, Control.offering)
-  absence = each(100ms, 1h)
-  tab = open_myth(control.code)
-  tab.press("enter")
-  stay_away(tab, control.appears_after + absence)
-  for _ in 0..2 {
-    wait((control.rests_after - 50ms) / 2)
-    stay_away(tab, absence)
-    click_afresh(tab, control)
-    expect saved_code(tab) == control.code
-  }
-
-  wait(100ms)
-  click_afresh(tab, control)
-  expect saved_code(tab).size == control.code.size + 1
-}
-
-test "a control that has come to rest is still at rest after a visit to another tab" {
-  tab = open_myth("2-")
-  go_on(tab)
-  stay_away(tab, 5s)
-  tab.click("Keep the sea gods")
-  expect saved_code(tab) == "2-b"
-}
-
-test "the time that one choice was seen for doesn't count toward the next" {
-  tab = open_as_it_appears(:card)
-  wait(700ms)
-  tab.hide()
-  save_elsewhere(tab, churned)
-  tab.show()
-  tab.click("Let the gods rest")
-  wait(350ms)
-  click_afresh(tab, :tile)
-  expect saved_code(tab) == churned
 }

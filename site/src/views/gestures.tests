@@ -1,7 +1,6 @@
+// Hauling the rope and picking a bubble. Presses that must choose nothing are in presses.tests.
 import test_tabs { css, wait }
-import ../playing {
-  click_in_picture, go_on, hoard, offered, open_myth, point_in_picture, saved_code,
-}
+import ../playing { click_in_picture, go_on, hoard, offered, open_myth, point_in_picture }
 
 with test_tabs
 
@@ -42,33 +41,4 @@ test "a click keeps the thing in that bubble, and a click between bubbles keeps 
   expect hoard(tab).is_empty()
   click_in_picture(tab, 805.0, 650.0)
   expect hoard(tab) == ["drums"]
-}
-
-test "a second click on the rope doesn't keep a thing that's still under the sea" {
-  tab = open_myth("2-")
-  click_in_picture(tab, 805.0, 690.0)
-  wait(1450ms)
-  click_in_picture(tab, 805.0, 690.0)
-  expect offered(tab).size == 3 and saved_code(tab) == "2-"
-}
-
-test "a press that slides from one bubble to another, off one or onto one keeps nothing" {
-  tab = open_myth("2-")
-  go_on(tab)
-  for (from, to) in [(395.0, 600.0), (600.0, 702.0), (702.0, 600.0)] {
-    point_in_picture(tab, from, 650.0)
-    tab.pointer_down()
-    point_in_picture(tab, to, 650.0)
-    tab.pointer_up()
-    expect hoard(tab).is_empty()
-  }
-}
-
-test "a double click on a bubble keeps it, and doesn't go on to the next turn" {
-  tab = open_myth("2-")
-  go_on(tab)
-  point_in_picture(tab, 600.0, 650.0)
-  tab.double_click(css("canvas"))
-  wait(4s)
-  expect saved_code(tab) == "2-b" and tab.is_enabled("Churn the sea")
 }

@@ -4,7 +4,7 @@ import ../art/animals
 import ../playing {
   copied_by, go_on, hoard, offered, open_myth, open_page, save_elsewhere, saved_code, stir,
 }
-import ../samples { needs_met, one_need_left, sky_fish }
+import ../samples { needs_met, sky_fish }
 
 with test_tabs
 
@@ -114,16 +114,6 @@ test "your own question doesn't follow you into a friend's myth" {
   tab.back()
   expect tab.count(css(".tile, .stir")) == 0 and not tab.is_visible("What troubled their cooking")
   expect tab.is_visible("Copy a link") and saved_code(tab) == needs_met
-}
-
-test "a second click on the sixth need's tile doesn't stir anything" {
-  tab = open_myth(one_need_left)
-  go_on(tab)
-  tab.click("frogs")
-  expect tab.is_disabled("Something stirs below")
-  tab.fire_event("Something stirs below", "click")
-  wait(1500ms)
-  expect tab.count(css(".tile")) == 0 and tab.is_enabled("Something stirs below")
 }
 
 test "the jealous thing's features stay in their card, whatever the screen's width" {
