@@ -27,6 +27,15 @@ pub fn open_on_phone(code: Str) -> BrowserTab {
   tab
 }
 
+// The same, with the myth where an older version of the page saved it.
+pub fn open_older_myth(code: Str) -> BrowserTab {
+  tab = open_blank_tab()
+  tab.store(:local, "myth", "\"{code}\"")
+  tab.visit("/")
+  tab.set_frame_rate(2)
+  tab
+}
+
 fn reload_with(tab: BrowserTab, code: Str) {
   save_elsewhere(tab, code)
   tab.reload()

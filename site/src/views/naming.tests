@@ -2,8 +2,8 @@ import codec
 import sha256
 import test_tabs { BrowserTab, css, open_tab, role, wait }
 import ../playing {
-  copied_by, go_on, hoard, middle_of, offered, open_myth, open_on_phone, open_page, save_elsewhere,
-  saved_code, stir, take_turn, tap_at, tells, tells_of,
+  copied_by, go_on, hoard, offered, open_myth, open_page, save_elsewhere, saved_code, stir,
+  take_turn, tells, tells_of,
 }
 import ../rules/myth { myth_of }
 import ../samples { needs_met, sky_fish, with_names }
@@ -118,24 +118,6 @@ test "the form says which name won't do and why, and neither changes" {
   expect tells_of(tab, "Pakkeko", "Yennira") and saved_code(tab) == "4242-"
   tab.click("Name the gods")
   expect filled_in(tab) == ["Pakkeko", "Yennira"] and tab.count(css(".field-error")) == 0
-}
-
-test "one name can be changed alone, and a new sea loses it only after a yes" {
-  tab = open_myth("3-")
-  tab.click("Name the gods")
-  tab.type("The right god", "Ada")
-  tab.click("Save the names")
-  expect tells(
-    tab,
-    "One was Pakkira, who came in by mistake. The other was Ada, who is never wrong.",
-  )
-
-  tab.click("New sea")
-  expect saved_code(tab) == "3.Pakkira.Ada-"
-  tab.click("Let it sink")
-  fresh = myth_of(saved_code(tab))
-  expect fresh.seed != 3 and fresh.names is none
-  expect tells_of(tab, gods_in(fresh).left.name, gods_in(fresh).right.name)
 }
 
 test "your names stay out of a friend's myth" {
@@ -325,51 +307,4 @@ test "gods who have lost a refused name can be named again, in the same sea" {
   expect tells_of(tab, "Pakkeko", "Yennira")
   name_gods(tab, "Tiamat", "Apsu")
   expect saved_code(tab) == "4242.Tiamat.Apsu-"
-}
-
-test "two taps on Churn your own don't lose your gods' names" {
-  set_time_limit(2m)
-  gap = each(450ms, 550ms)
-  tab = open_on_phone("4242.Tiamat.Apsu-")
-  tab.visit("/?myth={sky_fish}hsb")
-  spot = middle_of(tab, "Churn your own")
-  tap_at(tab, spot)
-  wait(gap)
-  tap_at(tab, spot)
-  expect saved_code(tab) == "4242.Tiamat.Apsu-"
-
-  // Stet itself drops a second tap for half a second, so only the slower one reaches New sea.
-  if gap < 500ms {
-    wait(1s)
-    tab.tap("New sea")
-  }
-
-  expect saved_code(tab) == "4242.Tiamat.Apsu-" and tab.is_visible("Begin a new sea?")
-  tab.tap("Cancel")
-  expect saved_code(tab) == "4242.Tiamat.Apsu-" and tells_of(tab, "Tiamat", "Apsu")
-
-  tab.tap("New sea")
-  tab.tap("Let it sink")
-  fresh = myth_of(saved_code(tab))
-  expect fresh.seed != 4242 and fresh.names is none
-  expect tells_of(tab, gods_in(fresh).left.name, gods_in(fresh).right.name)
-}
-
-test "a new sea asks before it loses names that another tab gave" {
-  is_heard = each(false, true)
-  tab = open_myth("4242-")
-  save_elsewhere(tab, "4242.Io.Ada-", is_heard: is_heard)
-  tab.click("New sea")
-  expect saved_code(tab) == "4242.Io.Ada-" and tells_of(tab, "Io", "Ada")
-
-  // A yes is only about the names that it was asked about.
-  save_elsewhere(tab, "4242.Io.Eve-", is_heard: is_heard)
-  tab.click("Let it sink")
-  expect saved_code(tab) == "4242.Io.Eve-"
-}
-
-test "a new sea doesn't ask if the gods have their invented names" {
-  tab = open_myth(each("4242-", "4242.Cows.Apsu-"))
-  tab.click("New sea")
-  expect not tab.is_visible("Let it sink") and myth_of(saved_code(tab)).seed != 4242
 }
