@@ -5,22 +5,20 @@ import ../rules/myth { myth_after, myth_of }
 import ../samples { needs_met, one_need_left, sky_fish }
 import ./narrator { plain_text }
 import ./offerings { closings }
-import ./reading { coinages }
+import ./reading { churnings_in, coinages, headings, told, troubles_in, verse_headed, verses_after }
 import ./story { Verse, story_of }
 
-// The first part has 18 verses.
 fn later_verses(code: Str, is_asking: Bool = false) -> List<Verse> {
-  story_of(myth_of(code), is_asking: is_asking).verses[18..]
+  verses_after(story_of(myth_of(code), is_asking: is_asking), "Ever since")
 }
-
-fn told(verse: Verse) -> Text { verse.paragraphs.map(plain_text).join(" ") }
 
 test "no trouble is told until it's asked for" {
   expect later_verses(needs_met).is_empty()
   expect later_verses(needs_met, is_asking: true).size == 1
   expect later_verses("{needs_met}6").size == 1
   expect later_verses("{needs_met}6", is_asking: true).size == 2
-  expect story_of(myth_of(one_need_left), is_asking: true).verses.size == 17
+  expect headings(verses_after(story_of(myth_of(one_need_left), is_asking: true), "The people"))
+    == ["How they cooked", "How they courted", "How they traveled"]
 }
 
 test "a verse says when its thing sank, under what name, and what it's called now" {
@@ -42,7 +40,8 @@ test "a verse says when its thing sank, under what name, and what it's called no
 }
 
 test "a thing that's still called what it sank as gets no second name" {
-  cooking = later_verses("16642-coqf7hgp0wiafqaihwpgo")[0]
+  cooking =
+    verse_headed(story_of(myth_of("16642-coqf7hgp0wiafqaihwpgo")), "What troubled their cooking")
   expect told(cooking).contains("churning as the churn trees. “")
   expect coinages(cooking.paragraphs[0]).size == 1
 }
@@ -52,17 +51,18 @@ test "the name that a thing sank under is explained just as it was when it rose"
   picks: [u8; 21],
 ) {
   myth = myth_after(seed, picks)
-  verses = story_of(myth).verses
+  story = story_of(myth)
   for index, thing in jealous_things(myth) {
-    names = coinages(verses[18 + index].paragraphs[0])
-    rising = verses[1..13].first_where(verse => {
+    trouble = troubles_in(story)[index]
+    names = coinages(trouble.paragraphs[0])
+    rising = churnings_in(story).first_where(verse => {
       coinages(verse.paragraphs[0]).reversed()[..3].any(card => card.thing == thing)
     }) else panic("everything rises")
 
     expect coinages(rising.paragraphs[0]).reversed()[..3].has(names[0])
-    expect told(verses[18 + index]).contains("sank at the{rising.heading[3..]} as")
+    expect told(trouble).contains("sank at the{rising.heading[3..]} as")
 
-    present = coinages(verses[18 + index].paragraphs[1])[0]
+    present = coinages(trouble.paragraphs[1])[0]
     expect names[1..] == if present.words == names[0].words { [] } else { [present] }
   }
 }
@@ -80,12 +80,13 @@ test "going on only ever adds to the story" (seed: u32, picks: [u8; 21]) {
 
 // What each offering's paragraph says before it comes to the festival, taboo or curse.
 fn verdicts(code: Str) -> List<Text> {
-  later_verses(code)[..3]
+  troubles_in(story_of(myth_of(code)))
     .map(verse => plain_text(verse.paragraphs[2]).split('.').list()[..2].join("."))
 }
 
 fn closing(code: Str) -> Text {
-  told(later_verses(code)[3]).replace("the sea", "the [sea]").replace("the curd", "the [curd]")
+  verse = verse_headed(story_of(myth_of(code)), "How they live with the sea")
+  told(verse).replace("the sea", "the [sea]").replace("the curd", "the [curd]")
 }
 
 test "a peace, a truce and a feud each give the features that were shared" {

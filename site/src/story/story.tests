@@ -3,6 +3,7 @@ import ../rules/things { Feature, creatable_things, first_things }
 import ../samples { sky_fish }
 import ./giveaways { named_in }
 import ./gods { gods_of }
+import ./reading { churnings_in, headings, is_trouble, told, verse_headed, verses_after }
 
 fn every_line() -> List<Text> {
   var lines: List<Text> = [
@@ -19,11 +20,21 @@ fn every_line() -> List<Text> {
 test "no line of the script names anything by itself" {
   narrator = Narrator(Sea(0), gods_of(0))
   for line in every_line() {
-    told = plain_text(narrator.tell(line))
-    expect (told, named_in(told)) == (told, [])
+    said = plain_text(narrator.tell(line))
+    expect (said, named_in(said)) == (said, [])
   }
 
   for feature in Feature.all { expect named_in(feature.name).is_empty() }
+}
+
+test "the verses come in their order" (seed: u32, picks: [u8; 21]) {
+  turns = "first second third fourth fifth sixth seventh eighth ninth tenth eleventh last"
+  expect headings(story_of(myth_after(seed, picks)).verses)
+    == ["In the beginning"] + turns.words().list().map(turn => "The {turn} churning") + [
+      "The people", "How they cooked", "How they courted", "How they traveled", "Ever since",
+      "What troubled their cooking", "What troubled their courting", "What troubled their travel",
+      "How they live with the sea",
+    ]
 }
 
 test "the story never names a thing before it's kept, and then it does" (
@@ -31,10 +42,10 @@ test "the story never names a thing before it's kept, and then it does" (
   picks: [u8; 12],
 ) {
   myth = myth_after(seed, picks)
-  verses = story_of(myth).verses
-  expect named_in(verses[0].paragraphs.map(plain_text).join(" ")).is_empty()
+  story = story_of(myth)
+  expect named_in(told(verse_headed(story, "In the beginning"))).is_empty()
   for turn, kept in myth.sea.kept {
-    [rising, outcome] = verses[turn + 1].paragraphs else panic("a turn has two paragraphs")
+    [rising, outcome] = churnings_in(story)[turn].paragraphs else panic("a turn has two paragraphs")
     (catching, _) = plain_text(outcome).cut(':')
     earlier = myth.sea.kept[..turn]
     expect named_in("{plain_text(rising)} {catching}").all(thing => earlier.has(thing))
@@ -44,10 +55,11 @@ test "the story never names a thing before it's kept, and then it does" (
 
 test "what has been told is never changed" (seed: u32, picks: [u8; 12], cut: u8) {
   turn = Int(cut) % 12
-  whole = story_of(myth_after(seed, picks)).verses
-  early = story_of(myth_after(seed, picks[..turn]), is_asking: true).verses
-  expect early.size == turn + 2 and early[..turn + 1] == whole[..turn + 1]
-  expect early[turn + 1].paragraphs == whole[turn + 1].paragraphs[..1]
+  whole = story_of(myth_after(seed, picks))
+  early = story_of(myth_after(seed, picks[..turn]), is_asking: true)
+  asking = churnings_in(early)[turn]
+  expect early.verses == whole.verses[..early.verses.size - 1] + [asking]
+  expect asking.paragraphs == churnings_in(whole)[turn].paragraphs[..1]
 }
 
 test "the title follows the narrator's word for birds" {
@@ -65,12 +77,16 @@ test "a finished story names exactly the twelve things that were kept" (
   }
 }
 
+fn people_after(choice_count: Int, is_asking: Bool = false) -> List<Verse> {
+  myth = myth_after(7, List.filled(choice_count, u8(0)))
+  verses_after(story_of(myth, is_asking: is_asking), "The last churning")
+}
+
 test "the people's verses stop at the need that's waiting" {
-  verses = story_of(myth_after(7, [0; 14]), is_asking: true).verses[13..]
-    .map(verse => { (verse.heading, verse.paragraphs.size) })
-  expect verses == [("The people", 1), ("How they cooked", 2), ("How they courted", 1)]
-  expect story_of(myth_after(7, [0; 14])).verses.size == 15
-  expect story_of(myth_after(7, [0; 12])).verses.size == 13
+  asking = people_after(14, is_asking: true).map(verse => (verse.heading, verse.paragraphs.size))
+  expect asking == [("The people", 1), ("How they cooked", 2), ("How they courted", 1)]
+  expect headings(people_after(14)) == ["The people", "How they cooked"]
+  expect people_after(12).is_empty()
 }
 
 test "the ending depends on whether the birds were kept" {
@@ -106,19 +122,23 @@ test "every made-up name comes from the two things that shared most with it at t
   picks: [u8; 21],
 ) {
   myth = myth_after(seed, picks)
-  (kept, verses) = (myth.sea.kept, story_of(myth).verses)
-  for paragraph in verses[0].paragraphs { expect_closest(paragraph, []) }
-  for turn in 0..12 {
-    spans = verses[turn + 1].paragraphs[0] + verses[turn + 1].paragraphs[1]
+  (kept, story) = (myth.sea.kept, story_of(myth))
+  for paragraph in verse_headed(story, "In the beginning").paragraphs {
+    expect_closest(paragraph, [])
+  }
+
+  for turn, verse in churnings_in(story) {
+    spans = verse.paragraphs[0] + verse.paragraphs[1]
     naming = spans.find(:kept_name(Narrator(myth.sea, gods_of(seed)).name(kept[turn])))
       else panic("every turn brings a name")
     expect_closest(spans[..naming], kept[..turn])
     expect_closest(spans[naming..], kept[..turn + 1])
   }
 
-  for index, verse in verses[13..] {
+  for verse in verses_after(story, "The last churning") {
     // A grudge's verse begins with a name from an earlier turn, which grudges.tests looks at.
-    for paragraph in verse.paragraphs[Int(index is 5..=7)..] { expect_closest(paragraph, kept) }
+    paragraphs = if is_trouble(verse) { verse.paragraphs[1..] } else { verse.paragraphs[..] }
+    for paragraph in paragraphs { expect_closest(paragraph, kept) }
   }
 }
 
@@ -174,8 +194,9 @@ test "the birds can still be sky fish after they've sunk" {
 }
 
 test "the name that one thing was caught under may rise again as another" {
-  verses = story_text("533395-73qxorsihcg9qcxsghri7").split_text("churning\n").list()
-  (third, fourth) = (verses[3], verses[4])
+  story = story_of(myth_of("533395-73qxorsihcg9qcxsghri7"))
+  third = told(verse_headed(story, "The third churning"))
+  fourth = told(verse_headed(story, "The fourth churning"))
   expect third.contains("Meshuma caught the churn tortoises.") and third.contains(": trees.")
   expect fourth.contains("Haddani caught the churn tortoises.") and fourth.contains(": drums.")
 }

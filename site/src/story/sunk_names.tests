@@ -3,7 +3,7 @@ import ../rules/myth { myth_after }
 import ../rules/things { Thing }
 import ./gods { gods_of }
 import ./narrator { Narrator }
-import ./reading { coinages }
+import ./reading { churnings_in, coinages, verses_after }
 import ./story { latest_news, story_of }
 
 // What a reader takes for the name. That's the same whether it's single or plural, alone or in a
@@ -38,12 +38,12 @@ test "nothing is offered or spoken of under the name that another thing sank und
   seed: u32,
   picks: [u8; 21],
 ) {
-  verses = story_of(myth_after(seed, picks)).verses
+  story = story_of(myth_after(seed, picks))
   var sunk = Map<Text, Thing>(), narrator = Narrator(myth_after(seed, []).sea, gods_of(seed))
   for turn in 0..12 {
     // The story calls the things that rise what their cards do.
     cards = myth_after(seed, picks[..turn]).options().map(thing => narrator.coin(thing))
-    [rising, outcome] = verses[turn + 1].paragraphs else panic("a turn has two paragraphs")
+    [rising, outcome] = churnings_in(story)[turn].paragraphs else panic("a turn has two paragraphs")
     expect coinages(rising).ends_with(cards)
     for said in coinages(rising) { expect_not_sunk(sunk, said.words, said.thing) }
 
@@ -62,7 +62,7 @@ test "nothing is offered or spoken of under the name that another thing sank und
   }
 
   expect sunk.size == 24
-  for verse in verses[13..] {
+  for verse in verses_after(story, "The last churning") {
     for said in verse.paragraphs.flat_map(coinages) {
       expect_not_sunk(sunk, said.words, said.thing)
     }

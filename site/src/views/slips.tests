@@ -83,10 +83,12 @@ test "an explanation names only what had been kept when its words were said" {
   set_time_limit(3m)
   myth = myth_after(7, [0; 18])
   tab = open_myth(to_code(myth))
+  first_churning =
+    1 + (tab.texts(css(".verse h3")).find("The first churning") else panic("it's told"))
   var named = Set<Thing>()
   for turn in 0..12 {
-    // The first verse is the prologue. A turn's first paragraph ends with the three that rose.
-    rising = ".verse:nth-child({turn + 2}) h3 + .passage"
+    // A turn's first paragraph ends with the three that rose.
+    rising = ".verse:nth-child({first_churning + turn}) h3 + .passage"
     for place in 1..=3 {
       said = explanation_of(tab, css("{rising} > span:nth-last-of-type({place}) [role=button]"))
       for thing in named_in(said) {
