@@ -15,7 +15,7 @@ import ./views/stage { Stage }
 const config = site.Config { base: "./" }
 
 // Nothing can look up a thing's words in some other sea than its narrator's.
-claim never uses words.words_for except [words.Lexicon.say]
+claim never uses words.words_for except [words.say]
 claim never uses words.true_words except [words.words_for, words.is_narrators_noun]
 
 // Only a link is read strictly. Reading the saved myth that way could lose its choices.

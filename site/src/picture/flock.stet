@@ -1,7 +1,7 @@
 // The arrow of geese that's always crossing the sky, drawn as the narrator has to tell it.
+import ../rules/lexicon { compound }
 import ../rules/sea { Sea }
 import ../rules/things { Thing }
-import ../rules/words { compound }
 import ./geometry { Frame, Pose }
 import ./scene { Scene }
 

@@ -1,6 +1,7 @@
-// The names that someone may give to the two gods.
+// The names that someone may give to the two gods, and the words that are barred to them.
 import unicode
-import ./words { is_narrators_noun, names_a_creatable_thing }
+import ./things { Thing }
+import ./words { is_narrators_noun, plural_noun, singular_noun }
 
 // The narrator says these from the first verse on, so neither can be a creatable thing's.
 pub type GodName = Text
@@ -9,6 +10,38 @@ pub type GodName = Text
     and not names_a_creatable_thing(it.lower_ascii())
 
 pub data GodNames { left: GodName, right: GodName } where left != right
+
+// Whether a word in small letters is a creatable thing's noun, in the single or any plural.
+fn names_a_creatable_thing(word: Str) -> Bool {
+  is_narrators_noun(word) or is_unspoken_plural(word)
+}
+
+// These are ordinary English, though the narrator says "cattle", "fish" and "rain". They have to
+// stay apart from the narrator's nouns, because older versions of the page took them. Moved into
+// that list, they'd no longer count as `OnceAllowedName`s, and a myth saved with one would be lost.
+fn is_unspoken_plural(word: Str) -> Bool {
+  word is "cows" | "fishes" | "rains" | "snows" | "grasses" | "salts" | "lightnings" | "honeys"
+    | "barleys"
+}
+
+// The plural of a noun, by the ordinary rules of English spelling.
+spec fn plural_of(noun: Str) -> Text {
+  if noun.strip_suffix("lf") is some(stem) { return stem + "lves" }
+  if noun.ends_with("s") or noun.ends_with("sh") or noun.ends_with("ch") { return noun + "es" }
+  noun + "s"
+}
+
+// Whatever a god is called, saying it doesn't give away a noun that a thing gets by being kept,
+// even in a plural that the narrator doesn't use.
+pub proof fn no_god_names_a_thing(name: GodName, thing: Thing) {
+  require thing.is_creatable()
+  claim name.lower_ascii() != singular_noun(thing)
+  claim name.lower_ascii() != plural_noun(thing)
+  claim name.lower_ascii() != plural_of(singular_noun(thing))
+
+  spec plural = plural_of(singular_noun(thing))
+  prove plural == plural_noun(thing) or is_unspoken_plural(plural) by { cases thing }
+}
 
 // Any name that an older version of the page took, when it refused only the narrator's own nouns.
 // Nearly all of these are still allowed.

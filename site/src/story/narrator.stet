@@ -2,10 +2,11 @@
 //
 // A line never spells out a thing that can be created. It has a slot such as [birds], or
 // [birds group] for one of the other forms. [left] and [right] are the gods.
+import ../rules/lexicon { Lexicon }
 import ../rules/likeness { likeness }
 import ../rules/sea { Sea }
 import ../rules/things { Feature, Thing }
-import ../rules/words { Form, Lexicon }
+import ../rules/words { Form, say }
 import ./gods { Gods }
 
 // An existing thing that a missing one is like, and the features that they share.
@@ -33,7 +34,7 @@ pub fn Narrator.next(self, later: Sea) -> Narrator {
   Narrator { lexicon: @lexicon.next(later), gods: @gods }
 }
 
-pub fn Narrator.name(self, thing: Thing) -> Text { @lexicon.say(thing) }
+pub fn Narrator.name(self, thing: Thing) -> Text { say(@lexicon, thing) }
 
 pub fn Narrator.tell(self, line: Str) -> Paragraph {
   var spans = List<Span>(), rest = line
@@ -52,7 +53,7 @@ fn Narrator.fill(self, slot: Str) -> Span {
   (subject, form_name) = slot.cut(' ')
   thing = Thing.from_name(subject) else panic("no thing is called {subject}")
   form = Form.from_name(form_name else "plain") else panic("no form fits {slot}")
-  words = @lexicon.say(thing, form: form)
+  words = say(@lexicon, thing, form: form)
   if form is :moved | :sound or not thing.is_creatable() { return :prose(words) }
   if @lexicon.sea.has(thing) { return :kept_name(words) }
   :coinage(Coinage { ..@coin(thing), words })

@@ -1,5 +1,5 @@
 // Follows a lexicon through every turn, to show that it still has the name from each card.
-part of words
+part of lexicon
 
 // The lexicon that a myth comes to, one turn after another.
 spec fn lexicon_of(sea: Sea) -> Lexicon? {
