@@ -31,7 +31,7 @@ pub live myth = @visited else from_saved(@saved.value) else Myth(@first_seed)
 pub live gods = gods_in(@myth)
 pub live narrator = Narrator(@myth.sea, @gods)
 pub live story = story_of(@myth, is_asking: @phase == :asking)
-pub live grudges = known_grudges(@myth, @phase == :asking)
+pub live grudges = known_grudges(@myth, is_asking: @phase == :asking)
 
 fn finished_myth(code: Str) -> Myth? {
   found = try from_link(code)

@@ -48,17 +48,15 @@ fn daylight_of(myth: Myth) -> F64 {
 
 // The gods go to sleep when the people's first need comes up.
 fn sleep_of(myth: Myth, phase: Phase) -> F64 {
-  if needs_reached(myth, phase) > 0 { 1.0 } else { 0.0 }
-}
-
-fn needs_reached(myth: Myth, phase: Phase) -> Int {
-  myth.used.size + Int(phase == :asking and myth.step() is :living(_))
+  if myth.progress(phase == :asking).needs > 0 { 1.0 } else { 0.0 }
 }
 
 // Whether this need has been met, or is being asked about.
-pub fn Scene.has_reached(self, need: Need) -> Bool { Int(need) < needs_reached(@myth, @phase) }
+pub fn Scene.has_reached(self, need: Need) -> Bool {
+  Int(need) < @myth.progress(@phase == :asking).needs
+}
 
-pub fn Scene.grudges(self) -> List<Grudge> { known_grudges(@myth, @phase == :asking) }
+pub fn Scene.grudges(self) -> List<Grudge> { known_grudges(@myth, is_asking: @phase == :asking) }
 
 // Moves on by `elapsed` seconds, toward the state that the game is now in.
 pub fn Scene.advance(edit self, myth: Myth, phase: Phase, hand: Hand, elapsed: F64) {

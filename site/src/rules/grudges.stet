@@ -102,7 +102,7 @@ pub fn Grudge.outcome(self) -> Outcome? {
 
 // The grudges that have come to light. With `is_asking`, that includes the one that's next to be
 // offered something.
-pub fn known_grudges(myth: Myth, is_asking: Bool) -> List<Grudge> {
+pub fn known_grudges(myth: Myth, is_asking: Bool = false) -> List<Grudge> {
   claim result.size
     == myth.offerings.size + Int(is_asking and myth.used.size == 6 and myth.offerings.size < 3)
   claim every index, grudge in result {
@@ -111,7 +111,7 @@ pub fn known_grudges(myth: Myth, is_asking: Bool) -> List<Grudge> {
       and grudge.offering == myth.offerings.get(index)
   }
 
-  count = myth.offerings.size + Int(is_asking and myth.step() is :appeasing(_))
+  count = myth.progress(is_asking).grudges
   if count == 0 { return [] }
   jealous = jealous_things(myth)
   Craft.all[..count].map(craft => Grudge {

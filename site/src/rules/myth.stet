@@ -59,6 +59,29 @@ pub fn Myth.step(self) -> Step {
   :appeasing(Craft.all.get(@offerings.size) else return :ended)
 }
 
+// How many of the turns, the needs and the grudges have come up, in the story and in the picture.
+pub data Progress { turns: Int, needs: Int, grudges: Int }
+
+// Whatever has had its choice has come up. With `is_asking`, so has the step that's waiting for
+// one.
+pub fn Myth.progress(self, is_asking: Bool) -> Progress {
+  claim result.turns == @sea.kept.size + Int(is_asking and @sea.kept.size < 12)
+  claim result.needs == @used.size + Int(is_asking and @sea.kept.size == 12 and @used.size < 6)
+  claim result.grudges
+    == @offerings.size + Int(is_asking and @used.size == 6 and @offerings.size < 3)
+
+  var reached = Progress { turns: @sea.kept.size, needs: @used.size, grudges: @offerings.size }
+  if not is_asking { return reached }
+  match @step() {
+    :churning(_) => reached.turns += 1
+    :living(_) => reached.needs += 1
+    :appeasing(_) => reached.grudges += 1
+    :ended => {}
+  }
+
+  reached
+}
+
 pub fn Myth.are_needs_met(self) -> Bool { @used.size == Need.all.size }
 
 // A myth may stop before the first offering, but not between two.

@@ -39,6 +39,18 @@ test "a myth is twelve turns, six needs and three offerings" (seed: u32, picks: 
   expect myth.offering_for(:travel) == myth.offerings[2]
 }
 
+test "asking brings up one more turn, need or grudge, until the myth has ended" {
+  for (choice_count, turns, needs, grudges) in [
+    (0, 1, 0, 0), (11, 12, 0, 0), (12, 12, 1, 0), (17, 12, 6, 0), (18, 12, 6, 1), (20, 12, 6, 3),
+    (21, 12, 6, 3),
+  ] {
+    myth = myth_after(7, List.filled(choice_count, u8(0)))
+    expect myth.progress(true) == Progress { turns, needs, grudges }
+    made = myth.progress(false)
+    expect made.turns + made.needs + made.grudges == choice_count
+  }
+}
+
 test "a myth is finished with no offerings or with three" {
   count = each(0..=21)
   expect myth_after(7, List.filled(count, u8(0))).is_finished() == (count is 18 | 21)

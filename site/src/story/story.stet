@@ -44,7 +44,7 @@ pub fn story_of(myth: Myth, is_asking: Bool = false) -> Story {
   // sea.
   claim before grudge_verse(earlier, narrator, told, grudge) {
     told == myth
-      and known_grudges(myth, is_asking).has(grudge)
+      and known_grudges(myth, is_asking: is_asking).has(grudge)
       and is_at(earlier, myth, earlier.lexicon.sea.kept.size)
       and earlier.lexicon.sea.offer().has(grudge.thing)
       and narrator.lexicon.sea == myth.sea
@@ -54,7 +54,7 @@ pub fn story_of(myth: Myth, is_asking: Bool = false) -> Story {
 
   claim before closing_verse(narrator, grudges) {
     narrator.lexicon.sea == myth.sea
-      and grudges == known_grudges(myth, is_asking)
+      and grudges == known_grudges(myth, is_asking: is_asking)
       and myth.offerings.size == 3
   }
 
@@ -74,13 +74,14 @@ pub fn story_of(myth: Myth, is_asking: Bool = false) -> Story {
     narrator = later
   }
 
-  if myth.step() is :churning(turn) {
-    if is_asking { verses.push(rising_verse(narrator, turn, sea.offer())) }
-  } else {
-    verses.append(people_verses(narrator, myth, myth.used.size + Int(is_asking)))
+  reached = myth.progress(is_asking)
+  if reached.turns > myth.sea.kept.size {
+    verses.push(rising_verse(narrator, myth.sea.kept.size, sea.offer()))
   }
 
-  grudges = known_grudges(myth, is_asking)
+  if reached.needs > 0 { verses.append(people_verses(narrator, myth, reached.needs)) }
+
+  grudges = known_grudges(myth, is_asking: is_asking)
   for grudge in grudges {
     earlier = Narrator(myth.sea.after_turns(myth.sea.turn_of_sinking(grudge.thing)), gods)
     verses.push(grudge_verse(earlier, narrator, myth, grudge))
@@ -126,7 +127,6 @@ fn keeping(
 
 // These tell of the first `need_count` needs.
 fn people_verses(narrator: Narrator, myth: Myth, need_count: Int) -> List<Verse> {
-  if need_count == 0 { return [] }
   var verses: List<Verse> = [
     Verse { heading: "The people", paragraphs: [narrator.tell(script.waking)] },
   ]
@@ -200,7 +200,7 @@ fn closing_verse(narrator: Narrator, grudges: [Grudge]) -> Verse {
 pub fn latest_news(myth: Myth, narrator: Narrator) -> Paragraph? {
   claim before customs.custom(need, thing) { myth.used.get(Int(need)) == thing }
 
-  if known_grudges(myth, false).last() is some(grudge) {
+  if known_grudges(myth).last() is some(grudge) {
     return narrator.tell(try offering_line(myth, grudge))
   }
 

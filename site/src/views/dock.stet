@@ -2,7 +2,6 @@
 import icons { Icon }
 import ../game
 import ../presses
-import ../rules/grudges { jealous_things }
 import ../rules/myth { Step }
 import ../rules/sea { turn_count }
 import ../rules/things { Thing }
@@ -20,7 +19,7 @@ pub view Dock() {
       (:asking, :living(need)) => <Question question={customs.question(need)}/>
       (:asking, :appeasing(craft)) => <Question
         question={offerings.question(craft)}
-        jealous={jealous_things(game.myth)[Int(craft)]}
+        jealous={game.grudges.last()?.thing}
       />
       else => <Pause/>
     }
