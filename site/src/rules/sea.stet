@@ -118,6 +118,14 @@ pub fn Sea.after_turns(self, count: Int) -> Sea {
   Sea { order: @order, kept: @kept[..count], sunk }
 }
 
+// The two things that sank at a turn, in the order that they rose.
+pub fn Sea.sunk_at(self, turn: Int) -> List<Thing> {
+  require 0 <= turn < @kept.size
+  claim result == @after_turns(turn).offer().filter(thing => thing != @kept[turn])
+
+  @sunk[2 * turn..2 * turn + 2]
+}
+
 // The turn at which a thing sank.
 pub fn Sea.turn_of_sinking(self, thing: Thing) -> Int {
   require @sunk.has(thing)

@@ -17,8 +17,9 @@ pub data Coinage { words: Text, thing: Thing, kin: List<Kin> }
 
 pub type Span = prose(Text) | kept_name(Text) | coinage(Coinage)
 pub type Paragraph = List<Span>
+pub data Verse { heading: Text, paragraphs: List<Paragraph> }
 
-pub type Narrator { pub readonly lexicon: Lexicon, gods: Gods }
+pub type Narrator { pub readonly lexicon: Lexicon, pub readonly gods: Gods }
 
 pub fn Narrator.new(sea: Sea, gods: Gods) -> Narrator {
   claim result.lexicon.sea == sea
@@ -32,6 +33,11 @@ pub fn Narrator.next(self, later: Sea) -> Narrator {
   claim result.lexicon.sea == later
 
   Narrator { lexicon: @lexicon.next(later), gods: @gods }
+}
+
+// Whether the narrator has the sea that there was after this many of its turns.
+pub spec fn Narrator.is_at(self, sea: Sea, turn: Int) -> Bool {
+  0 <= turn <= sea.kept.size and @lexicon.sea == sea.after_turns(turn)
 }
 
 pub fn Narrator.name(self, thing: Thing) -> Text { say(@lexicon, thing) }
@@ -76,6 +82,8 @@ pub fn slot(thing: Thing) -> Text { "[{thing.name}]" }
 pub fn joined(items: [Text]) -> Text {
   items[..items.size - 1].join(", ") + " and " + items[items.size - 1]
 }
+
+pub fn capitalized(words: Str) -> Text { words[..1].upper_ascii() + words[1..] }
 
 pub fn plain_text(paragraph: [Span]) -> Text {
   paragraph

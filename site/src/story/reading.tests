@@ -1,7 +1,7 @@
 // Helpers for the tests that read a story. They find its verses as a reader would, by their
 // headings.
-import ./narrator { Coinage, Span, plain_text }
-import ./story { Story, Verse }
+import ./narrator { Coinage, Span, Verse, plain_text }
+import ./story { Story }
 
 pub fn coinages(spans: [Span]) -> List<Coinage> {
   spans.filter_map(span => if span is :coinage(coinage) { some(coinage) } else { none })

@@ -8,6 +8,11 @@ pub const apology =
   "I have no other words than those, until they make me some. You must forgive me."
     + " Far off, [birds group] [birds moved] by, and that is as near as I can say it."
 
+pub const ordinals: List<Text> = [
+  "first", "second", "third", "fourth", "fifth", "sixth",
+  "seventh", "eighth", "ninth", "tenth", "eleventh", "last",
+]
+
 // One for each turn.
 pub const churnings: List<Text> = [
   "[left] pulled, and [right] pulled back. The [sea] thickened, and the [curd] gathered into something you could stand on.",

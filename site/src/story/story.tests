@@ -1,9 +1,11 @@
 import ../rules/myth { myth_after, myth_of }
-import ../rules/things { Feature, creatable_things, first_things }
+import ../rules/sea { Sea }
+import ../rules/things { Feature, Thing, creatable_things, first_things }
 import ../samples { sky_fish }
 import ./giveaways { named_in }
 import ./gods { gods_of }
 import ./reading { churnings_in, headings, is_trouble, told, verse_headed, verses_after }
+import ./script
 
 fn every_line() -> List<Text> {
   var lines: List<Text> = [

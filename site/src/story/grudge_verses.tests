@@ -1,12 +1,11 @@
-// The verses that follow "Ever since".
 import ../rules/codes { to_code }
-import ../rules/grudges { Outcome, jealous_things }
+import ../rules/grudges { jealous_things }
 import ../rules/myth { myth_after, myth_of }
 import ../samples { needs_met, one_need_left, sky_fish }
 import ./narrator { plain_text }
 import ./offerings { closings }
 import ./reading { churnings_in, coinages, headings, told, troubles_in, verse_headed, verses_after }
-import ./story { Verse, story_of }
+import ./story { story_of }
 
 fn later_verses(code: Str, is_asking: Bool = false) -> List<Verse> {
   verses_after(story_of(myth_of(code), is_asking: is_asking), "Ever since")
