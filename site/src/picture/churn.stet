@@ -2,7 +2,6 @@
 import browser
 import ../art/deities { Look, body, head }
 import ../art/marks { circle, cord, line, oval, shape }
-import ../story/gods { God, Gods }
 import ./brush { Brush }
 import ./geometry { Pose, ease, middle, mix, scatter, width }
 import ./scene { Scene }
@@ -17,9 +16,9 @@ pub fn paint_churning(brush: Brush, scene: Scene) {
   brush.at(Pose { x: 0.0, y: 330.0 * ease(2.0 * scene.sleep) }, () => {
     paint_staff(brush, pull)
     left = Pose { x: waist_x, y: waist_y }
-    paint_god(brush, scene.gods.left, left, pull, is_straining)
+    paint_god(brush, scene.looks.left, left, pull, is_straining)
     right = Pose { x: width - waist_x, y: waist_y, is_flipped: true }
-    paint_god(brush, scene.gods.right, right, -pull, is_straining)
+    paint_god(brush, scene.looks.right, right, -pull, is_straining)
   })
 
   if is_straining { paint_spray(brush, scene.seconds) }
@@ -58,8 +57,7 @@ fn paint_staff(brush: Brush, pull: F64) {
 }
 
 // The god faces right, and leans toward the churn by `lean`.
-fn paint_god(brush: Brush, god: God, waist: Pose, lean: F64, is_straining: Bool) {
-  look = Look.all[god.look]
+fn paint_god(brush: Brush, look: Look, waist: Pose, lean: F64, is_straining: Bool) {
   angle = lean * 0.2 - 0.04
   (hand_x, hand_y) = (118.0 + lean * 46.0, rope_y - waist_y)
   sag = if is_straining { 0.0 } else { 16.0 }

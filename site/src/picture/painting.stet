@@ -12,7 +12,7 @@ import ./island { paint_island, shore }
 import ./scene { Scene }
 import ./sky { paint_sky }
 import ./village { paint_village }
-import ./waves { Swell, paint_waves }
+import ./waves { Rocking, paint_waves }
 
 const boats_waterline = 640.0
 const gods_waterline = 760.0
@@ -20,23 +20,23 @@ const depths_waterline = 815.0
 
 pub fn paint(brush: Brush, scene: Scene) {
   frame = prepare(brush.pen)
-  swell = Swell { frame, seconds: scene.seconds, pull: scene.pull }
+  rocking = Rocking { frame, seconds: scene.seconds, pull: scene.pull }
   paint_sky(brush, frame, scene.daylight)
   paint_layer(brush, scene, frame, :heavens)
   paint_layer(brush, scene, frame, :distance)
-  paint_waves(brush, swell, horizon, shore - 18.0)
+  paint_waves(brush, rocking, horizon, shore - 18.0)
   paint_island(brush, scene)
-  paint_waves(brush, swell, shore - 18.0, boats_waterline)
+  paint_waves(brush, rocking, shore - 18.0, boats_waterline)
   paint_layer(brush, scene, frame, :land)
   paint_layer(brush, scene, frame, :water)
   paint_layer(brush, scene, frame, :weather)
   for (thing, pose) in flock_figures(scene, frame) { brush.stamp(thing, pose) }
-  paint_waves(brush, swell, boats_waterline, gods_waterline)
+  paint_waves(brush, rocking, boats_waterline, gods_waterline)
   if scene.sleep < 0.5 { paint_churning(brush, scene) } else { paint_village(brush, scene) }
   paint_bubbles(brush, scene, frame)
-  paint_waves(brush, swell, gods_waterline, depths_waterline)
+  paint_waves(brush, rocking, gods_waterline, depths_waterline)
   paint_depths(brush, scene)
-  paint_waves(brush, swell, depths_waterline, frame.bottom + 60.0)
+  paint_waves(brush, rocking, depths_waterline, frame.bottom + 60.0)
 }
 
 // Sets the pen to draw in the picture's units.

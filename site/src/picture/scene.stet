@@ -1,4 +1,5 @@
 // What the picture shows at one instant: the myth, and how far each slow change has got.
+import ../art/deities { Look }
 import ../phases { Phase, settling_time }
 import ../rules/grudges { Grudge, known_grudges }
 import ../rules/myth { Myth }
@@ -11,9 +12,17 @@ import ./geometry { ease, mix }
 // What the pointer is doing. `hauling` is where it holds the rope, from -1 to 1.
 pub data Hand { hauling: F64? = none, pointing_at: Thing? = none }
 
+// All that the picture shows of the gods. It goes by their sea, whatever they've been called.
+pub data Looks { left: Look, right: Look }
+
+fn looks_of(seed: u32) -> Looks {
+  Gods { left, right } = gods_of(seed)
+  Looks { left: Look.all[left.look], right: Look.all[right.look] }
+}
+
 pub data Scene {
   myth: Myth,
-  gods: Gods,
+  looks: Looks,
   phase: Phase,
   hand: Hand = Hand {},
   seconds: F64 = 0.0,
@@ -31,7 +40,7 @@ pub data Scene {
 pub fn Scene.new(myth: Myth, phase: Phase) -> Scene {
   Scene {
     myth,
-    gods: gods_of(myth.seed),
+    looks: looks_of(myth.seed),
     phase,
     age: 60.0,
     growth: growth_of(myth),
@@ -60,7 +69,7 @@ pub fn Scene.grudges(self) -> List<Grudge> { known_grudges(@myth, is_asking: @ph
 
 // Moves on by `elapsed` seconds, toward the state that the game is now in.
 pub fn Scene.advance(edit self, myth: Myth, phase: Phase, hand: Hand, elapsed: F64) {
-  if myth.seed != @myth.seed { @gods = gods_of(myth.seed) }
+  if myth.seed != @myth.seed { @looks = looks_of(myth.seed) }
   @age = if phase == @phase { @age + elapsed } else { 0.0 }
   @myth = myth
   @phase = phase

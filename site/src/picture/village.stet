@@ -1,7 +1,7 @@
 // The people, who cook on the head of one sleeping god, court on the other, and travel between.
 import browser
 import math { pi }
-import ../art/deities { Look, sleeper }
+import ../art/deities { sleeper }
 import ../art/marks { Pigment, circle, line, shape }
 import ../art/people { Arms, heart, riding, standing }
 import ../rules/needs { Need }
@@ -16,8 +16,8 @@ const ground = 678.0
 
 pub fn paint_village(brush: Brush, scene: Scene) {
   brush.at(Pose { x: 0.0, y: 330.0 * (1.0 - ease(2.0 * scene.sleep - 1.0)) }, () => {
-    for (god, x) in [(scene.gods.left, hearth_x), (scene.gods.right, tryst_x)] {
-      brush.at(Pose { x, y: ground + 106.0 }, () => brush.draw(sleeper(Look.all[god.look])))
+    for (look, x) in [(scene.looks.left, hearth_x), (scene.looks.right, tryst_x)] {
+      brush.at(Pose { x, y: ground + 106.0 }, () => brush.draw(sleeper(look)))
     }
 
     paint_cooks(brush, scene)

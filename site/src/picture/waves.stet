@@ -4,28 +4,29 @@ import math { pi }
 import ./brush { Brush }
 import ./geometry { Frame, horizon }
 
-pub data Swell { frame: Frame, seconds: F64, pull: F64 }
+// How the rows rock at one instant, with the time and with the rope.
+pub data Rocking { frame: Frame, seconds: F64, pull: F64 }
 
 // Paints the rows from `top` down to `bottom`. Whatever is painted between two calls stands in the
 // water there.
-pub fn paint_waves(brush: Brush, swell: Swell, top: F64, bottom: F64) {
+pub fn paint_waves(brush: Brush, rocking: Rocking, top: F64, bottom: F64) {
   var y = horizon + 8.0, row = 0
   while y < bottom {
     radius = 22.0 + (y - horizon) * 0.13
-    if y >= top { paint_row(brush.pen, swell, row, y, radius) }
+    if y >= top { paint_row(brush.pen, rocking, row, y, radius) }
     y += radius * 0.42
     row += 1
   }
 }
 
-fn paint_row(pen: CanvasRenderingContext2D, swell: Swell, row: Int, y: F64, radius: F64) {
+fn paint_row(pen: CanvasRenderingContext2D, rocking: Rocking, row: Int, y: F64, radius: F64) {
   // The rope drags alternate rows opposite ways.
   direction = if row % 2 == 0 { 1.0 } else { -1.0 }
-  sway = 0.16 * (swell.seconds * 0.7 + F64(row) * 0.9).sin() + 0.3 * swell.pull * direction
-  first = (swell.frame.left / (2.0 * radius)).floor() - 1.0
+  sway = 0.16 * (rocking.seconds * 0.7 + F64(row) * 0.9).sin() + 0.3 * rocking.pull * direction
+  first = (rocking.frame.left / (2.0 * radius)).floor() - 1.0
   start = radius * (2.0 * first + F64(row % 2) + sway)
 
-  count = ((swell.frame.right - start) / (2.0 * radius)).to_int_clamped(0, 1000) + 2
+  count = ((rocking.frame.right - start) / (2.0 * radius)).to_int_clamped(0, 1000) + 2
   centers = List.filled_by(count, index => start + 2.0 * radius * F64(index))
 
   pen.begin_path()

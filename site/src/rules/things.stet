@@ -124,6 +124,16 @@ pub fn shared_count(a: Thing, b: Thing) -> Int {
   a.features.count(feature => b.has(feature))
 }
 
+// The features that the two things have in common, in the first one's order.
+pub fn shared_features(a: Thing, b: Thing) -> List<Feature> {
+  claim result.size == shared_count(a, b)
+
+  a.features.filter(feature => b.has(feature))
+}
+
+// Gives "gliding, wet, shining".
+pub fn in_words(features: [Feature]) -> Text { features.map(feature => feature.name).join(", ") }
+
 pub spec fn has_no_repeats<T: Exact>(items: [T]) -> Bool { items.all_distinct(item => item) }
 
 // Counting along a row gives the same as counting along a longer list that has all of the row.

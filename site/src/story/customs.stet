@@ -31,7 +31,7 @@ table deed(need: Need) -> Str {
   :guide => "They steered by the"
 }
 
-fn outcome(need: Need, thing: Thing) -> Str {
+fn how_it_went(need: Need, thing: Thing) -> Str {
   match need {
     :heat => cooking.over(thing)
     :food => cooking.eating(thing)
@@ -43,7 +43,7 @@ fn outcome(need: Need, thing: Thing) -> Str {
 }
 
 pub fn custom(need: Need, used: Thing) -> Text {
-  "{deed(need)} {slot(used)}. {outcome(need, used)}"
+  "{deed(need)} {slot(used)}. {how_it_went(need, used)}"
 }
 
 // The narrator's answer to what you would have done.

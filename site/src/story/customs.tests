@@ -6,7 +6,7 @@ test "every thing can meet every need, and no other thing is brought in to help"
   for need in Need.all {
     for thing in creatable_things() {
       line = custom(need, thing)
-      expect not outcome(need, thing).is_empty()
+      expect not how_it_went(need, thing).is_empty()
       expect (line, named_in(line)) == (line, [thing])
     }
   }

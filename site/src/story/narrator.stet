@@ -5,7 +5,7 @@
 import ../rules/lexicon { Lexicon }
 import ../rules/likeness { likeness }
 import ../rules/sea { Sea }
-import ../rules/things { Feature, Thing }
+import ../rules/things { Feature, Thing, shared_features }
 import ../rules/words { Form, say }
 import ./gods { Gods }
 
@@ -69,7 +69,7 @@ pub fn Narrator.coin(self, missing: Thing) -> Coinage {
   like = likeness(@lexicon.sea, missing)
   kin = [like.nearest, like.next].map(other => Kin {
     name: @name(other),
-    features: missing.features.filter(feature => other.has(feature)),
+    features: shared_features(missing, other),
   })
 
   Coinage { words: @name(missing), thing: missing, kin }

@@ -1,7 +1,7 @@
 // What comes of an offering, and how the people live with the sea after the third.
 import ../rules/grudges { Outcome }
 import ../rules/needs { Craft }
-import ../rules/things { Feature, Thing }
+import ../rules/things { Feature, Thing, shared_features }
 import ./narrator { joined, slot }
 import ./troubles { folk_and_event }
 
@@ -10,7 +10,7 @@ pub fn question(craft: Craft) -> Text {
 }
 
 pub fn verdict(jealous: Thing, offering: Thing, outcome: Outcome) -> Text {
-  shared = jealous.features.filter(feature => offering.has(feature))
+  shared = shared_features(jealous, offering)
   "They offered the {slot(offering)} to the {slot(jealous)}."
     + " {in_common(shared)}, and so there was a {outcome.name}."
 }

@@ -4,7 +4,7 @@ import ../game
 import ../presses
 import ../rules/myth { Step }
 import ../rules/sea { turn_count }
-import ../rules/things { Thing }
+import ../rules/things { Thing, in_words }
 import ../story/customs
 import ../story/offerings
 import ../story/story { latest_news }
@@ -41,9 +41,7 @@ view Offer() {
         >
           <Figure thing={thing}/>
           <i class="coined">"the {name}"</i>
-          <small id="features-{place}">
-            {thing.features[..3].map(feature => feature.name).join(", ")}
-          </small>
+          <small id="features-{place}">{in_words(thing.features[..3])}</small>
         </button>
       }
     </div>
@@ -65,7 +63,7 @@ view Question(question: Str, jealous: Thing? = none) {
       <div class="jealous" id="jealous">
         <Figure thing={thing}/>
         <i class="coined">"the {game.narrator.name(thing)}"</i>
-        <small>{thing.features.map(feature => feature.name).join(", ")}</small>
+        <small>{in_words(thing.features)}</small>
       </div>
     }
     <div class="tiles">

@@ -1,3 +1,4 @@
+import ../rules/things { in_words }
 import ../story/narrator { Coinage }
 import ./figure { Figure }
 
@@ -10,7 +11,7 @@ pub view Riddle(coinage: Coinage) {
       <small>
         "Like the "
         <b>{kin.name}</b>
-        ": {kin.features.map(feature => feature.name).join(", ")}."
+        ": {in_words(kin.features)}."
       </small>
     }
   </span>
