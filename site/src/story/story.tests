@@ -210,3 +210,11 @@ test "the narrator says “For once” each time that the usual thing is used" {
   expect first.starts_with(" The lover came with the flowers.")
   expect second.starts_with(" The answer was learned from the birds.")
 }
+
+test "the example in README.md is told as it's quoted there" {
+  expect told(verse_headed(story_of(myth_of(sky_fish)), "The first churning")).contains(
+    "Up came the wandering sky foam, the sea gods and the nocturnal god foam. Pakkira caught the"
+      + " sea gods. The wandering sky foam and the nocturnal god foam sank. It is no use asking for"
+      + " them. Then I found a word under my tongue: fish."
+  )
+}
