@@ -218,8 +218,8 @@ The program is in site/src. A file's tests are beside it, in a `.tests` file.
   made, and which of the `phases.stet` it's in. `presses.stet` decides whether a press chooses.
 - `rules/` has the rules of play in `things`, `sea`, `needs`, `myth` and `grudges`. A code is
   written and read in `codes`, and saved by the rules in `saving`. The true words are private to
-  `words`, `likeness` and `lexicon` make up names, and `god_names` says what a god may be called.
-  The longer proofs are in `rules/proofs/`.
+  `words`. Made-up names come from `likeness` and `lexicon`, and `god_names` says what a god may be
+  called. The longer proofs are in `rules/proofs/`.
 - `story/` has the `narrator` and the lines that it tells. `story` joins the three parts, which are
   `turn_verses`, `need_verses` and `grudge_verses`.
 - `art/` has the sketches, and `picture/` paints them on the canvas.
